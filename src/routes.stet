@@ -8,26 +8,92 @@ pub type Routes {
   // The number of links from each node to the nearest goal, or none if it can't reach one.
   distances: List<Size?>,
 }
+  claim @distances.size == @nodes.size
+  claim every at in 0..@nodes.size {
+    if @distances[at] is some(distance) {
+      is_earned(@nodes[at], distance, @distances)
+    } else {
+      not @nodes[at].is_goal
+        and every link in @nodes[at].links { link < @nodes.size and @distances[link] is none }
+    }
+  }
+
+// A node only has a distance if it's a goal, or links to a node that's one step nearer.
+spec fn is_earned(node: Node, distance: Int, distances: [Size?]) -> Bool {
+  if distance == 0 { return node.is_goal }
+  any link in node.links {
+    distances.get(link) is some(some(nearer)) and nearer == distance - 1
+  }
+}
+
+// Whether `route` begins at `start`, follows only the nodes' links, and ends at a goal.
+pub spec fn is_route(nodes: [Node], start: Int, route: [Size]) -> Bool {
+  route.size > 0
+    and route[0] == start
+    and (every at in route { at < nodes.size })
+    and (every step in 1..route.size { nodes[route[step - 1]].links.has(route[step]) })
+    and nodes[route[route.size - 1]].is_goal
+}
 
 // Searches backward from the goals, breadth first, so that a loop can never vouch for itself.
 pub fn Routes.new(take nodes: List<Node>) -> Routes {
   require nodes.all(node => node.links.all(link => link < nodes.size))
+  claim result.nodes == old nodes
 
   incoming = incoming_links(nodes)
   var distances: List<Size?> = nodes.map(node => if node.is_goal { 0 } else { none })
-  var queue = Deque<Size>()
+  var queue = List<Size>()
   for at, node in nodes {
-    if node.is_goal { queue.push_back(at) }
+    invariant every done in 0..at {
+      if nodes[done].is_goal { queue.has(done) }
+    }
+
+    if node.is_goal { queue.push(at) }
   }
 
-  while queue.pop_front() is some(reached) {
-    distance = distances[reached] else panic("a node gets its distance before it's queued")
-    for from in incoming[reached] {
-      if distances[from] is none {
-        distances[from] = distance + 1
-        queue.push_back(from)
+  var head = 0
+  while head < queue.size {
+    invariant 0 <= head <= queue.size and distances.size == nodes.size
+    invariant every at in 0..nodes.size {
+      if distances[at] is some(distance) {
+        is_earned(nodes[at], distance, distances) and queue.has(at)
+      } else {
+        not nodes[at].is_goal
       }
     }
+
+    invariant every done in 0..head {
+      queue[done] < nodes.size
+        and every from in incoming[queue[done]] { distances[from] is not none }
+    }
+
+    reached = queue[head]
+    distance = distances[reached] else panic("a node gets its distance before it's queued")
+    for position, from in incoming[reached] {
+      invariant head < queue.size and distances.size == nodes.size and queue[head] == reached
+      invariant distances[reached] == distance
+      invariant every at in 0..nodes.size {
+        if distances[at] is some(known) {
+          is_earned(nodes[at], known, distances) and queue.has(at)
+        } else {
+          not nodes[at].is_goal
+        }
+      }
+
+      invariant every done in 0..head {
+        queue[done] < nodes.size
+          and every other in incoming[queue[done]] { distances[other] is not none }
+      }
+
+      invariant every other in incoming[reached][..position] { distances[other] is not none }
+
+      if distances[from] is none {
+        distances[from] = distance + 1
+        queue.push(from)
+      }
+    }
+
+    head += 1
   }
 
   Routes { nodes, distances }
@@ -35,6 +101,15 @@ pub fn Routes.new(take nodes: List<Node>) -> Routes {
 
 // For each node, the nodes that link to it.
 fn incoming_links(nodes: [Node]) -> List<List<Size>> {
+  claim result.size == nodes.size
+  claim every to in 0..nodes.size {
+    every from in result[to] { from < nodes.size and nodes[from].links.has(to) }
+  }
+
+  claim every from in 0..nodes.size {
+    every to in nodes[from].links { to < nodes.size and result[to].has(from) }
+  }
+
   var incoming = List.filled(nodes.size, List<Size>())
   for from, node in nodes {
     for link in node.links { incoming[link].push(from) }
@@ -47,6 +122,9 @@ pub fn Routes.reaches_goal(self, start: Size) -> Bool { @distances[start] is not
 
 // A shortest route from `start` to a goal, including both. A tie goes to the earlier link.
 pub fn Routes.route(self, start: Size) -> List<Size>? {
+  claim if result is some(found) { is_route(@nodes, start, found) }
+  claim (result is not none) == @reaches_goal(start)
+
   var distance = try @distances[start]
   var route: List<Size> = [start], at = start
   while distance > 0 {
@@ -57,4 +135,13 @@ pub fn Routes.route(self, start: Size) -> List<Size>? {
   }
 
   route
+}
+
+// No route is missed, however long it is and whatever loops it passes.
+pub proof fn no_route_is_missed(routes: Routes, start: Size, route: [Size]) {
+  require is_route(routes.nodes, start, route)
+  decreases route.size
+  claim routes.reaches_goal(start)
+
+  if route.size > 1 { no_route_is_missed(routes, route[1], route[1..]) }
 }
