@@ -1,0 +1,66 @@
+// Groups a notebook's lines by their layout, without looking at what they say.
+import unicode
+
+// The text is trimmed, and has single spaces between its words.
+pub data Line { number: Int, text: Text, is_utf8: Bool = true }
+
+// What's wrong at a line of the notebook.
+pub data Problem { line: Int, message: Text }
+
+// A line, and the lines that continue it with `|`.
+pub data Item { first: Line, rest: List<Line> = [] }
+
+// An item at the margin, and the indented items below it. A block has no heading if its items have
+// nothing above them to belong to.
+pub data Block { heading: Item?, fields: List<Item> = [] }
+
+pub fn Item.lines(self) -> List<Line> { [copy @first] + @rest }
+
+pub fn Item.text(self) -> Text {
+  @lines().filter(line => not line.text.is_empty()).map(line => copy line.text).join(" ")
+}
+
+// Splits `label: value` at the colon. There's no value if there's no colon on the first line.
+pub fn Item.cut_label(self) -> (Str, Item?) {
+  (label, after) = @first.text.cut(':')
+  value = after else return (label, none)
+  (label.trim(), Item { first: Line { ..@first, text: value.trim() }, rest: @rest })
+}
+
+fn Block.continue_with(edit self, take line: Line) {
+  if @fields.size > 0 {
+    @fields[@fields.size - 1].rest.push(line)
+  } else if edit @heading is some(heading) {
+    heading.rest.push(line)
+  } else {
+    @fields.push(Item { first: line })
+  }
+}
+
+pub fn blocks(input: [u8]) -> List<Block> {
+  var found = List<Block>(), block = Block { heading: none }, number = 0
+  for bytes in (input.strip_prefix("\u{feff}") else input).split('\n') {
+    number += 1
+    written = bytes.utf8_lossy()
+    text = unicode.words(written).join(" ")
+    if text.is_empty() { continue }
+
+    line = Line { number, text, is_utf8: bytes.utf8() is not none }
+    is_indented = unicode.split_prefix_where(written, c => c.is_space()).0.size > 0
+    is_comment = text.starts_with("#")
+    if text.strip_prefix("|") is some(more) {
+      block.continue_with(Line { ..line, text: more.trim() })
+    } else if not is_indented {
+      // A comment ends the block too. Otherwise commenting out a source's heading would pass its
+      // `firsthand` to the source above.
+      found.push(block)
+      block = Block { heading: if is_comment { none } else { Item { first: line } } }
+    } else if not is_comment {
+      block.fields.push(Item { first: line })
+    }
+  }
+
+  found.push(block)
+  found.retain(each => each.heading is not none or each.fields.size > 0)
+  found
+}
