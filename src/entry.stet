@@ -1,0 +1,154 @@
+// Reads one entry of a notebook. Its references are only names until the notebook resolves them.
+import unicode
+import ./outline { Block, Item, Line, Problem }
+
+pub table Kind | word: Str {
+  source       | "source"
+  assertion    | "claim"
+  conclusion   | "conclusion"
+}
+
+table Field | label: Str  | can_repeat: Bool {
+  firsthand | "firsthand" | false
+  cites     | "cites"     | true
+  rests_on  | "rests on"  | true
+}
+
+table is_field_of(kind: Kind, field: Field) -> Bool {
+  :source                   | :firsthand or :cites => true
+  :assertion or :conclusion | :rests_on            => true
+  _                         | _                    => false
+}
+
+// `target` is the position of the entry that's named, if there is one and its kind is allowed here.
+pub data Reference { name: Text, line: Int, target: Size? = none }
+
+// A malformed entry keeps whatever could be read, so that its other mistakes are reported too.
+pub data Entry {
+  kind: Kind,
+  name: Text,
+  line: Int,
+  text: Text = "",
+  is_firsthand: Bool = false,
+  references: List<Reference> = [],
+  is_malformed: Bool = false,
+}
+
+pub fn Entry.title(self) -> Text { "{@kind.word} {@name}" }
+
+pub fn Entry.mark_malformed(edit self, problem: Problem, edit problems: List<Problem>) {
+  @is_malformed = true
+  problems.push(Problem { ..problem, message: "{@title()} is malformed: {problem.message}" })
+}
+
+// Returns none if the block doesn't even give a kind and a name.
+pub fn parse(block: Block, edit problems: List<Problem>) -> Entry? {
+  heading = block.heading else {
+    message = "this line isn't part of any entry (a comment at the margin ends the one above)"
+    for item in block.fields { problems.push(Problem { line: item.first.number, message }) }
+    return none
+  }
+
+  var entry = parse_heading(heading) catch problem {
+    problems.push(problem)
+    return none
+  }
+
+  if entry.text.is_empty() {
+    message = "its name must be followed by a colon and its text"
+    entry.mark_malformed(Problem { line: entry.line, message }, edit problems)
+  }
+
+  check_encoding(heading) catch problem { entry.mark_malformed(problem, edit problems) }
+  var seen = List<Field>()
+  for item in block.fields {
+    entry.read_field(item, edit seen) catch problem { entry.mark_malformed(problem, edit problems) }
+  }
+
+  entry
+}
+
+fn parse_heading(heading: Item) -> Entry {
+  line = heading.first.number
+  (label, value) = heading.cut_label()
+  (word, after) = label.cut(' ')
+  kind = Kind.all.first_where(each => each.word.equals_no_case_ascii(word)) else {
+    kinds = alternatives(Kind.all.map(each => each.word))
+    fail Problem { line, message: "an entry must begin with {kinds}, and its fields be indented" }
+  }
+
+  name = after else fail Problem { line, message: "this {kind.word} has no name" }
+  check_name(name, line)
+  Entry { kind, name, line, text: value.map(item => item.text()) else "" }
+}
+
+fn Entry.read_field(edit self, item: Item, edit seen: List<Field>) {
+  line = item.first.number
+  (label, value) = item.cut_label()
+  allowed = Field.all.filter(each => is_field_of(@kind, each))
+  field = allowed.first_where(each => each.label.equals_no_case_ascii(label)) else {
+    labels = alternatives(allowed.map(each => each.label))
+    fail Problem { line, message: "expected {labels}, or \"|\" to continue the line above" }
+  }
+
+  if seen.has(field) and not field.can_repeat {
+    fail Problem { line, message: "\"{field.label}\" is given twice" }
+  }
+
+  seen.push_unique(field)
+  check_encoding(item)
+  match field {
+    :firsthand => {
+      if value is not none or item.rest.size > 0 {
+        fail Problem { line, message: "nothing may follow \"firsthand\"" }
+      }
+
+      @is_firsthand = true
+    }
+    :cites | :rests_on => @read_references(required_value(item, field))
+  }
+}
+
+// The lines of what follows the field's colon.
+fn required_value(item: Item, field: Field) -> List<Line> {
+  (_, value) = item.cut_label()
+  if value is some(given) and not given.text().trim_chars(separators).is_empty() {
+    return given.lines()
+  }
+
+  fail Problem {
+    line: item.first.number,
+    message: "\"{field.label}\" must be followed by a colon and a value",
+  }
+}
+
+const separators = ascii_set(", ")
+
+fn Entry.read_references(edit self, lines: [Line]) {
+  for line in lines {
+    for written in line.text.split(',') {
+      name = written.trim()
+      if name.is_empty() { continue }
+      check_name(name, line.number)
+      @references.push(Reference { name, line: line.number })
+    }
+  }
+}
+
+fn check_name(name: Str, line: Int) {
+  for c in name.chars {
+    is_accent = unicode.category(c) is :nonspacing_mark | :spacing_mark
+    if not (unicode.is_letter(c) or unicode.is_digit(c) or is_accent or c is '-' | '_' | '.') {
+      message = "\"{name}\" isn't a name, which has only letters, digits, \"-\", \"_\" and \".\""
+      fail Problem { line, message }
+    }
+  }
+}
+
+fn check_encoding(item: Item) {
+  if item.lines().first_where(line => not line.is_utf8) is some(line) {
+    fail Problem { line: line.number, message: "this line isn't UTF-8" }
+  }
+}
+
+fn alternatives(words: [Str]) -> Text { words.map(word => "\"{word}\"").join(" or ") }

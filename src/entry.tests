@@ -1,0 +1,74 @@
+import ./outline
+
+fn read_one(input: [u8]) -> (Entry?, List<Text>) {
+  var problems = List<Problem>()
+  entry = parse(outline.blocks(input)[0], edit problems)
+  (entry, problems.map(problem => "{problem.line}: {problem.message}"))
+}
+
+fn well_formed(input: Str) -> Entry {
+  (entry, problems) = read_one(input)
+  expect problems.is_empty() and entry?.is_malformed == false
+  entry else panic("it was just checked")
+}
+
+// The problems of an entry that has a name, and is malformed.
+fn mistakes(input: [u8]) -> List<Text> {
+  (entry, problems) = read_one(input)
+  expect entry?.is_malformed == true
+  problems
+}
+
+test "a source can be firsthand, and cite others" {
+  expect well_formed(
+    "Source lee: Mice: a study\n | (2019)\n Firsthand\n cites: a,\n | b\n cites: c"
+  )
+    == Entry {
+      kind: :source,
+      name: "lee",
+      line: 1,
+      text: "Mice: a study (2019)",
+      is_firsthand: true,
+      references: [
+        Reference { name: "a", line: 4 },
+        Reference { name: "b", line: 5 },
+        Reference { name: "c", line: 6 },
+      ],
+    }
+}
+
+test "a claim or a conclusion may rest on something, or on nothing" {
+  expect well_formed("claim a: A").references.is_empty()
+  expect well_formed("conclusion müller-2.b: A\n rests on: b, c").references.size == 2
+}
+
+test "a heading without a kind and a name makes no entry" {
+  (entry, problems) =
+    read_one(each("sorce a: A\n firsthand", "claim: A", "claim a b: A", " claim a: A"))
+  expect entry is none and problems.size == 1 and problems[0].starts_with("1: ")
+}
+
+test "a heading needs its text" {
+  expect mistakes(each("claim a", "claim a:"))
+    == ["1: claim a is malformed: its name must be followed by a colon and its text"]
+}
+
+test "only a source can be firsthand, and only by the bare word" {
+  expect mistakes("claim a: A\n firsthand")
+    == ["2: claim a is malformed: expected \"rests on\", or \"|\" to continue the line above"]
+  expect mistakes(each("source a: A\n firsthand: no", "source a: A\n firsthand\n | not"))
+    == ["2: source a is malformed: nothing may follow \"firsthand\""]
+}
+
+test "each bad field is reported at its own line" {
+  expect mistakes("source a: A\n cites: ,\n cites: b\n | c d\n firsthand\n firsthand") == [
+    "2: source a is malformed: \"cites\" must be followed by a colon and a value",
+    "4: source a is malformed: \"c d\" isn't a name, which has only letters, digits, \"-\", \"_\" and \".\"",
+    "6: source a is malformed: \"firsthand\" is given twice",
+  ]
+}
+
+test "an entry that isn't UTF-8 is malformed" {
+  expect mistakes(concat(["source a: A\n | ", [u8(0xe9)]]))
+    == ["2: source a is malformed: this line isn't UTF-8"]
+}
