@@ -1,0 +1,45 @@
+fn Notebook.messages(self) -> List<Text> {
+  @problems.map(problem => "{problem.line}: {problem.message}")
+}
+
+fn Notebook.targets(self, at: Size) -> List<Size?> {
+  @entries[at].references.map(reference => reference.target)
+}
+
+test "a name can be used before its entry, in any case and however its accents are typed" {
+  notebook = parse("conclusion c: C\n rests on: MU\u{308}LLER, c\nsource müller: M")
+  expect notebook.targets(0) == [1, 0] and notebook.problems.is_empty()
+}
+
+test "an unknown reference is reported at its own line, and the others are kept" {
+  notebook = parse("claim a: A\n rests on: s,\n | lost\nsource s: S")
+  expect notebook.targets(0) == [1, none] and not notebook.entries[0].is_malformed
+  expect notebook.messages() == ["3: claim a has an unknown reference: no entry is named lost"]
+}
+
+test "a source can only cite a source" {
+  notebook = parse("source s: S\n cites: a\nclaim a: A")
+  expect notebook.targets(0) == [none]
+  expect notebook.messages() == ["2: source s has a wrong reference: a is a claim, not a source"]
+}
+
+test "entries that share a name are all malformed" {
+  notebook = parse("source a: A\nclaim A: B\nsource a: C\nsource b: D")
+  expect notebook.entries.map(each => each.is_malformed) == [true, true, true, false]
+  expect notebook.messages() == [
+    "1: source a is malformed: its name is also used at line 2",
+    "2: claim A is malformed: its name is also used at line 1",
+    "3: source a is malformed: its name is also used at line 1",
+  ]
+}
+
+test "a malformed entry's unknown references are reported too, in the order of the lines" {
+  notebook = parse("claim a: A\n rests on: lost\n oops")
+  expect notebook.problems.map(problem => problem.line) == [2, 3]
+}
+
+test "the fields of a misspelled or commented heading don't pass to the entry above" {
+  notebook = parse("source a: A\n{each("sorce b: B", "# source b: B")}\n  firsthand")
+  expect notebook.entries.size == 1 and not notebook.entries[0].is_firsthand
+  expect notebook.problems.size == 1
+}
