@@ -1,0 +1,55 @@
+// Decides whether an entry's support leads to firsthand evidence, and finds its loop if it doesn't.
+import graph
+import ./entry { Entry }
+import ./routes { Node, Routes }
+
+// Each list holds positions of entries, and starts at the entry that was judged.
+pub type Verdict =
+  | stands(List<Size>)    // This ends at a firsthand source.
+  | circular(List<Size>)  // This ends at an entry that it has already passed.
+  | unsupported
+  | malformed
+
+pub type Support {
+  pub readonly entries: List<Entry>,
+  links: graph.Graph,
+  to_evidence: Routes,
+  to_loops: Routes,
+}
+
+pub fn Support.new(take entries: List<Entry>) -> Support {
+  nodes = entries.map(each => node_of(each))
+  links = graph.Graph.of(nodes, (edges, node) => edges.add_all(node.links.map(link => Int(link))))
+  loops = links.cycles()
+  to_loops = Routes(List.filled_by(nodes.size, at => Node {
+    is_goal: loops[at] is not none,
+    links: nodes[at].links,
+  }))
+
+  Support { entries, links, to_evidence: Routes(nodes), to_loops }
+}
+
+// A malformed entry is a dead end, whatever it says.
+fn node_of(entry: Entry) -> Node {
+  if entry.is_malformed { return Node { is_goal: false, links: [] } }
+  Node {
+    is_goal: entry.is_firsthand,
+    links: entry.references.filter_map(reference => reference.target),
+  }
+}
+
+pub fn Support.verdict(self, start: Size) -> Verdict {
+  if @entries[start].is_malformed { return :malformed }
+  if @to_evidence.route(start) is some(route) { return :stands(route) }
+  if @way_into_loop(start) is some(way) { :circular(way) } else { :unsupported }
+}
+
+// The way to the nearest entry that's on a loop, and then around its shortest loop.
+fn Support.way_into_loop(self, start: Size) -> List<Size>? {
+  var way = try @to_loops.route(start)
+  entrance = way[way.size - 1]
+  round = @links.shortest_path(entrance, at => at == entrance) else panic("it's on a loop")
+  for at in round[1..] { way.push(at) }
+
+  way
+}
