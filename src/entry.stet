@@ -36,6 +36,10 @@ pub data Entry {
 
 pub fn Entry.title(self) -> Text { "{@kind.word} {@name}" }
 
+pub fn Entry.description(self) -> Text {
+  if @text.is_empty() { "{@title()} (line {@line})" } else { "{@title()} (line {@line}): {@text}" }
+}
+
 pub fn Entry.mark_malformed(edit self, problem: Problem, edit problems: List<Problem>) {
   @is_malformed = true
   problems.push(Problem { ..problem, message: "{@title()} is malformed: {problem.message}" })
