@@ -2,10 +2,11 @@
 import unicode
 import ./outline { Block, Item, Line, Problem }
 
-pub table Kind | word: Str {
-  source       | "source"
-  assertion    | "claim"
-  conclusion   | "conclusion"
+// `link` says how an entry of this kind relates to the entries that it refers to.
+pub table Kind | word: Str    | link: Str {
+  source       | "source"     | "cites"
+  assertion    | "claim"      | "rests on"
+  conclusion   | "conclusion" | "rests on"
 }
 
 table Field | label: Str  | can_repeat: Bool {
@@ -36,8 +37,9 @@ pub data Entry {
 
 pub fn Entry.title(self) -> Text { "{@kind.word} {@name}" }
 
-pub fn Entry.description(self) -> Text {
-  if @text.is_empty() { "{@title()} (line {@line})" } else { "{@title()} (line {@line}): {@text}" }
+pub fn Entry.description(self, labels: Str = "") -> Text {
+  heading = "{@title()} (line {@line}){labels}"
+  if @text.is_empty() { heading } else { "{heading}: {@text}" }
 }
 
 pub fn Entry.mark_malformed(edit self, problem: Problem, edit problems: List<Problem>) {

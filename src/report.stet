@@ -4,6 +4,10 @@ import ./entry { Entry }
 import ./notebook { Notebook }
 import ./outline { Problem }
 import ./support { Support, Verdict }
+import ./tracing { Outcome, Step, Tracer }
+
+// Deeper steps of a trace show their depth as a number, and aren't indented any further.
+const max_indented_depth = 16
 
 pub data Totals { standing: Int = 0, rejected: Int = 0, problems: Int = 0 }
 
@@ -26,12 +30,17 @@ fn write_sections<E>(take notebook: Notebook, print: fn(Str) fails E) -> Totals 
 }
 
 fn write_conclusions<E>(support: Support, edit totals: Totals, print: fn(Str) fails E) fails E {
+  var tracer = Tracer(support.entries)
   for at, entry in support.entries {
     if entry.kind is not :conclusion { continue }
     verdict = support.verdict(at)
     if verdict is :stands(_) { totals.standing += 1 } else { totals.rejected += 1 }
     print("{if verdict is :stands(_) { "STANDS" } else { "REJECTED" }}: {entry.description()}")
     for line in explanation(support.entries, verdict) { print("  {line}") }
+
+    if verdict is not :malformed {
+      for step in tracer.trace(support.entries, at) { print(trace_line(support.entries, step)) }
+    }
 
     print("")
   }
@@ -54,6 +63,28 @@ fn explanation(entries: [Entry], verdict: Verdict) -> List<Text> {
 
 fn chain(entries: [Entry], positions: [Size]) -> Text {
   positions.map(at => copy entries[at].name).join(" -> ")
+}
+
+fn trace_line(entries: [Entry], step: Step) -> Text {
+  indent = "  ".repeat(2 + min(step.depth, max_indented_depth))
+  level = if step.depth > max_indented_depth { "(level {step.depth + 1}) " } else { "" }
+  referrer = entries[step.referrer]
+  reference = referrer.references[step.reference]
+  start = "{indent}{level}{referrer.kind.link}"
+  (some(target), some(outcome)) = (reference.target, step.outcome)
+    else return "{start} {reference.name} [bad reference at line {reference.line}]"
+
+  "{start} {entries[target].description(label(outcome))}"
+}
+
+table label(outcome: Outcome) -> Str {
+  :followed     => ""
+  :firsthand    => " [firsthand]"
+  :malformed    => " [malformed]"
+  :dead_end     => " [dead end]"
+  :loops_back   => " [loops back]"
+  :traced_above => " [traced above]"
+  :own_trace    => " [has its own trace]"
 }
 
 fn write_problems<E>(problems: [Problem], print: fn(Str) fails E) fails E {

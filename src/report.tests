@@ -24,11 +24,16 @@ test "reports each verdict, and then the problems" {
   expect report_on(input) == """
     STANDS: conclusion good (line 1): Good
       It reaches firsthand evidence: good -> lab
+        rests on source lab (line 7) [firsthand]: Lab
+        rests on lost [bad reference at line 2]
 
     REJECTED: conclusion round (line 3): Round
       Its support is circular, and reaches no firsthand evidence.
       Way in: round -> a
       Loop: a -> b -> a
+        rests on source a (line 9): A
+          cites source b (line 11): B
+            cites source a (line 9) [loops back]: A
 
     REJECTED: conclusion bare (line 5): Bare
       It reaches no firsthand evidence.
@@ -48,4 +53,41 @@ test "reports each verdict, and then the problems" {
 test "a notebook can't send commands to the terminal" {
   output = report_on("conclusion c: \u{1b}[2J\u{202e}\n rests on: \u{1b}[0m")
   expect not output.contains("\u{1b}") and not output.contains("\u{202e}")
+}
+
+test "shared support is traced once, and a conclusion only under its own heading" {
+  input = """
+    conclusion first: First
+      rests on: shared, second, broken
+    conclusion second: Second
+      rests on: shared
+    claim shared: Shared
+      rests on: rumor
+    source rumor: Rumor
+    claim broken
+      rests on: shared
+    """
+  expect report_on(input).starts_with("""
+    REJECTED: conclusion first (line 1): First
+      It reaches no firsthand evidence.
+        rests on claim shared (line 5): Shared
+          rests on source rumor (line 7) [dead end]: Rumor
+        rests on conclusion second (line 3) [has its own trace]: Second
+        rests on claim broken (line 8) [malformed]
+
+    REJECTED: conclusion second (line 3): Second
+      It reaches no firsthand evidence.
+        rests on claim shared (line 5) [traced above]: Shared
+
+    """)
+}
+
+test "a deep trace numbers its levels" {
+  var input = "conclusion c: C\n rests on: s1\n"
+  for level in 1..20 { input.add("source s{level}: S\n cites: s{level + 1}\n") }
+
+  output = report_on(input)
+  margin = " ".repeat(36)
+  expect output.contains("\n{margin}cites source s17 ")
+  expect output.contains("\n{margin}(level 18) cites source s18 ")
 }
