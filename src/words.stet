@@ -1,0 +1,95 @@
+// Splits text into the words by which a quotation is compared with its passage.
+import unicode
+import ./span { Span }
+
+// Two words are the same if their keys are.
+pub data Word { bytes: Span, key: Text }
+
+type Role =
+  | joining  // It makes a word together with its neighbors, as a letter or a digit does.
+  | alone    // It's a word by itself, as `<` or a Chinese character is.
+  | accent   // It belongs to the character before it.
+  | ignored
+
+pub fn split(text: Str) -> List<Word> {
+  chars = text.char_list()
+  var spans = List<Span>(), previous = Role.ignored, start = 0
+  for at, c in chars {
+    end = start + c.utf8_size()
+    role = if is_inner_punctuation(chars, at) { Role.joining } else { role_of(c) }
+    match (previous, role) {
+      (_, :ignored) | (:ignored, :accent) => {}
+      (:joining, :joining) | (_, :accent) => spans[spans.size - 1].end = end
+      (_, :joining) | (_, :alone) => spans.push(Span { start, end })
+    }
+
+    if role is not :accent { previous = role }
+    start = end
+  }
+
+  spans.map(bytes => Word { bytes, key: key_of(text[bytes.start..bytes.end]) })
+}
+
+fn role_of(c: Char) -> Role {
+  if unicode.is_default_ignorable(c) { return :accent }
+  match unicode.category(c) {
+    :nonspacing_mark | :spacing_mark | :enclosing_mark => :accent
+    :math_symbol | :currency_symbol | :other_symbol => :alone
+    :decimal_number | :letter_number | :other_number => :joining
+    _ if c is '%' | '‰' => :alone
+    _ if not unicode.is_letter(c) => :ignored
+    else => if is_written_without_spaces(c) { :alone } else { :joining }
+  }
+}
+
+fn is_written_without_spaces(c: Char) -> Bool {
+  unicode.script(c) is :han | :hiragana | :katakana | :thai | :lao | :khmer | :myanmar
+}
+
+// Punctuation that changes what a word means, so that "can" isn't found in "can't", nor 5 in 2.5,
+// .5 or -5.
+fn is_inner_punctuation(chars: [Char], at: Size) -> Bool {
+  before = chars.get(at - 1) else ' '  // The ends of the text act like spaces.
+  after = chars.get(at + 1) else ' '
+  match chars[at] {
+    '\'' | '’' => role_of(before) is :joining | :accent and unicode.is_letter(after)
+    ',' => before.is_digit() and after.is_digit()
+    '.' => after.is_digit() and before != '.' and not unicode.is_letter(before)
+    '-' | '−' => (after.is_digit() or after == '.' and is_inner_punctuation(chars, at + 1))
+      and role_of(before) is not :joining
+      and before != '-'
+    else => false
+  }
+}
+
+fn key_of(word: Str) -> Text {
+  var plain = ""
+  for c in word.chars {
+    match c {
+      '’' => plain.push('\'')
+      '−' => plain.push('-')
+      else => if not unicode.is_default_ignorable(c) { plain.push_char(c) }
+    }
+  }
+
+  unicode.name_key(plain)
+}
+
+// The spaces and punctuation between the word at `at` and the one before it.
+pub fn gap_before(text: Str, words: [Word], at: Size) -> Str {
+  text[words[at - 1].bytes.end..words[at].bytes.start]
+}
+
+pub fn has_ellipsis(gap: Str) -> Bool { gap.contains("…") or gap.replace(" ", "").contains("...") }
+
+// The keys of a quotation's words, in the runs that its ellipses separate. No run is empty.
+pub fn runs(quotation: Str) -> List<List<Text>> {
+  words = split(quotation)
+  var found = List<List<Text>>()
+  for at, word in words {
+    if at == 0 or has_ellipsis(gap_before(quotation, words, at)) { found.push([]) }
+    found[found.size - 1].push(word.key)
+  }
+
+  found
+}

@@ -1,0 +1,40 @@
+fn keys(text: Str) -> Text { split(text).map(word => copy word.key).join("|") }
+
+fn sketch_runs(text: Str) -> Text { runs(text).map(run => run.join(" ")).join("|") }
+
+test "case, punctuation and the way a letter was typed make no difference" {
+  expect keys("“Non-toxic,” she SAID (twice).") == "non|toxic|she|said|twice"
+  expect keys("Cafe\u{301} e\u{fb00}ec\u{ad}tive") == keys("café effective")
+  expect keys("") == "" and keys("\u{301} -- ") == ""
+}
+
+test "an apostrophe inside a word is part of it" {
+  expect keys("It can’t, 'really' can't") == "it|can't|really|can't"
+}
+
+test "a number keeps its sign and its decimals, and symbols are words" {
+  expect keys("-5, −2.5 or 1,000. 3-4") == "-5|-2.5|or|1,000|3|4"
+  expect keys("p<.05 r=-.3 at 5%") == "p|<|.05|r|=|-.3|at|5|%"
+}
+
+test "each character is a word in a script that has no spaces" {
+  expect keys("药物不安全。") == "药|物|不|安|全"
+}
+
+test "an ellipsis can be written in any of the usual ways" {
+  ellipsis = each("...", " ... ", "…", " . . . ", " [...] ", " […] ", ". ... ")
+  expect sketch_runs("a b{ellipsis}5 c") == "a b|5 c"
+}
+
+test "an ellipsis at an end, or beside another, makes no empty run" {
+  expect sketch_runs("... a … … b. c ...") == "a|b c"
+  expect runs("...").is_empty()
+}
+
+test "any text splits into words that are in order" (text: Text) {
+  var end = 0
+  for word in split(text) {
+    expect end <= word.bytes.start < word.bytes.end <= text.size
+    end = word.bytes.end
+  }
+}
