@@ -4,3 +4,5 @@ pub data Span { start: Size, end: Size }
 pub fn Span.has(self, at: Int) -> Bool { @start <= at < @end }
 
 pub fn Span.is_empty(self) -> Bool { @end <= @start }
+
+pub fn Span.overlaps(self, other: Span) -> Bool { max(@start, other.start) < min(@end, other.end) }
