@@ -1,0 +1,163 @@
+// Reads a source's passage, in which `{…}` tags a qualifier, and `[[…]]` marks the statement that
+// the qualifiers directly inside it govern. Any other qualifier governs its sentence.
+import ./outline { Line, Problem }
+import ./sentences
+import ./span { Span }
+import ./tags { Qualifier, Tags }
+import ./words { Word }
+
+pub type Passage {
+  text: Text,  // This has no markup.
+  words: List<Word>,
+  vocabulary: Map<Text, Int>,
+  // Each word's number in the vocabulary.
+  pub readonly numbers: List<Int>,
+  pub readonly tags: Tags,
+}
+
+pub fn parse(lines: [Line]) -> Passage {
+  var markup = Markup {}
+  for line in lines { markup.add_line(line) }
+
+  markup.check_closed()
+  all = words.split(markup.text)
+  sentence_of = sentences.around_each(markup.text, all)
+  var qualifiers = markup.qualifiers.map(marked => marked.in_words(all, sentence_of))
+  qualifiers.sort_by(qualifier => qualifier.words.start)
+  var vocabulary = Map<Text, Int>(), numbers = List<Int>()
+  for word in all {
+    unused = vocabulary.size
+    numbers.push(vocabulary.get_or_insert(word.key, unused))
+  }
+
+  tags = Tags(all.size, qualifiers)
+  Passage { text: markup.text, words: all, vocabulary, numbers, tags }
+}
+
+// Returns none if the passage doesn't have this word.
+pub fn Passage.number_of(self, key: Str) -> Int? { @vocabulary.get(key) }
+
+// These words as they're written, with the punctuation between them.
+pub fn Passage.excerpt(self, range: Span) -> Str {
+  require not range.is_empty()
+
+  @text[@words[range.start].bytes.start..@words[range.end - 1].bytes.end]
+}
+
+// A qualifier as it was written. Its spans count bytes of the text without its markup.
+data Marked { line: Int, bytes: Span, statement: Span? = none }
+
+// A `{` or a `[[` that isn't closed yet. A `[[` collects the qualifiers that it's the statement of.
+data Opening { line: Int, start: Size, qualifiers: List<Marked> = [] }
+
+type Markup {
+  text: Text = "",
+  qualifiers: List<Marked> = [],
+  open_qualifier: Opening? = none,
+  open_statements: List<Opening> = [],
+}
+
+fn Markup.add_line(edit self, line: Line) {
+  if line.text.is_empty() { return }
+  if not @text.is_empty() { @text.push(' ') }
+  chars = line.text.char_list()
+  var at = 0
+  while at < chars.size {
+    at += match chars[at..] {
+      ['\\', escaped, ..] if escaped is '{' | '}' | '[' | ']' | '\\' => {
+        @text.push_char(escaped)
+        2
+      }
+      ['[', '[', ..] => {
+        @open_statement(line.number)
+        2
+      }
+      [']', ']', ..] => {
+        @close_statement(line.number)
+        2
+      }
+      else => {
+        @add_char(chars[at], line.number)
+        1
+      }
+    }
+  }
+}
+
+fn Markup.add_char(edit self, c: Char, line: Int) {
+  match c {
+    '{' => {
+      @check_outside_qualifier()
+      @open_qualifier = Opening { line, start: @text.size }
+    }
+    '}' => @close_qualifier(line)
+    else => @text.push_char(c)
+  }
+}
+
+fn Markup.close_qualifier(edit self, line: Int) {
+  opening = @open_qualifier.take() else fail Problem { line, message: "a } has no \{ before it" }
+  marked = Marked { line: opening.line, bytes: Span { start: opening.start, end: @text.size } }
+  if @open_statements.is_empty() {
+    @qualifiers.push(marked)
+  } else {
+    @open_statements[@open_statements.size - 1].qualifiers.push(marked)
+  }
+}
+
+fn Markup.open_statement(edit self, line: Int) {
+  @check_outside_qualifier()
+  @open_statements.push(Opening { line, start: @text.size })
+}
+
+fn Markup.close_statement(edit self, line: Int) {
+  @check_outside_qualifier()
+  opening = @open_statements.pop() else fail Problem { line, message: "a ]] has no [[ before it" }
+  if opening.qualifiers.is_empty() {
+    fail Problem { line: opening.line, message: "a [[statement]] has no \{qualifier} of its own" }
+  }
+
+  statement = Span { start: opening.start, end: @text.size }
+  for marked in opening.qualifiers { @qualifiers.push(Marked { ..marked, statement }) }
+}
+
+fn Markup.check_outside_qualifier(self) {
+  if @open_qualifier is some(opening) {
+    fail Problem { line: opening.line, message: "a \{ isn't closed before the next tag or the end" }
+  }
+}
+
+fn Markup.check_closed(self) {
+  @check_outside_qualifier()
+  if @open_statements.last() is some(opening) {
+    fail Problem { line: opening.line, message: "a [[ is never closed" }
+  }
+}
+
+fn Marked.in_words(self, all: [Word], sentence_of: [Span]) -> Qualifier {
+  tagged = words_touching(all, @bytes)
+  if @bytes.is_empty() or tagged.is_empty() {
+    fail Problem { line: @line, message: "a qualifier has no words" }
+  }
+
+  statement = if @statement is some(bytes) {
+    words_touching(all, bytes)
+  } else {
+    Span { start: sentence_of[tagged.start].start, end: sentence_of[tagged.end - 1].end }
+  }
+
+  if statement == tagged {
+    message = "a qualifier governs no other words, so put [[ and ]] around it and its statement"
+    fail Problem { line: @line, message }
+  }
+
+  Qualifier { words: tagged, statement }
+}
+
+// A tag on a part of a word, as in `{un}safe`, covers the whole word.
+fn words_touching(all: [Word], bytes: Span) -> Span {
+  Span {
+    start: all.partition_point(word => word.bytes.end <= bytes.start),
+    end: all.partition_point(word => word.bytes.start < bytes.end),
+  }
+}
