@@ -1,10 +1,13 @@
 // Reads one entry of a notebook. Its references are only names until the notebook resolves them.
 import unicode
 import ./outline { Block, Item, Line, Problem }
+import ./passage { Passage }
+import ./quotation { Finding }
 
 // `link` says how an entry of this kind relates to the entries that it refers to.
 pub table Kind | word: Str    | link: Str {
   source       | "source"     | "cites"
+  quote        | "quote"      | "is from"
   assertion    | "claim"      | "rests on"
   conclusion   | "conclusion" | "rests on"
 }
@@ -12,13 +15,16 @@ pub table Kind | word: Str    | link: Str {
 table Field | label: Str  | can_repeat: Bool {
   firsthand | "firsthand" | false
   cites     | "cites"     | true
+  passage   | "passage"   | false
+  from      | "from"      | false
   rests_on  | "rests on"  | true
 }
 
 table is_field_of(kind: Kind, field: Field) -> Bool {
-  :source                   | :firsthand or :cites => true
-  :assertion or :conclusion | :rests_on            => true
-  _                         | _                    => false
+  :source                   | :firsthand or :cites or :passage => true
+  :quote                    | :from                            => true
+  :assertion or :conclusion | :rests_on                        => true
+  _                         | _                                => false
 }
 
 // `target` is the position of the entry that's named, if there is one and its kind is allowed here.
@@ -32,6 +38,8 @@ pub data Entry {
   text: Text = "",
   is_firsthand: Bool = false,
   references: List<Reference> = [],
+  passage: Passage? = none,
+  finding: Finding = :unchecked,  // This is only for a quote.
   is_malformed: Bool = false,
 }
 
@@ -63,12 +71,19 @@ pub fn parse(block: Block, edit problems: List<Problem>) -> Entry? {
   if entry.text.is_empty() {
     message = "its name must be followed by a colon and its text"
     entry.mark_malformed(Problem { line: entry.line, message }, edit problems)
+  } else if entry.kind is :quote and not quotation.has_words(entry.text) {
+    entry.mark_malformed(Problem { line: entry.line, message: "it has no words" }, edit problems)
   }
 
   check_encoding(heading) catch problem { entry.mark_malformed(problem, edit problems) }
   var seen = List<Field>()
   for item in block.fields {
     entry.read_field(item, edit seen) catch problem { entry.mark_malformed(problem, edit problems) }
+  }
+
+  if entry.kind is :quote and not seen.has(:from) {
+    message = "it needs \"from\", with the name of its source"
+    entry.mark_malformed(Problem { line: entry.line, message }, edit problems)
   }
 
   entry
@@ -112,6 +127,13 @@ fn Entry.read_field(edit self, item: Item, edit seen: List<Field>) {
       @is_firsthand = true
     }
     :cites | :rests_on => @read_references(required_value(item, field))
+    :from => {
+      @read_references(required_value(item, field))
+      if @references.size > 1 {
+        fail Problem { line, message: "a quote is from just one source" }
+      }
+    }
+    :passage => @passage = passage.parse(required_value(item, field))
   }
 }
 

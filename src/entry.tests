@@ -72,3 +72,17 @@ test "an entry that isn't UTF-8 is malformed" {
   expect mistakes(concat(["source a: A\n | ", [u8(0xe9)]]))
     == ["2: source a is malformed: this line isn't UTF-8"]
 }
+
+test "a quote needs words, and exactly one source" {
+  expect well_formed("quote q: Words\n from: s").references.size == 1
+  expect mistakes("quote q: ...\n from: s") == ["1: quote q is malformed: it has no words"]
+  expect mistakes("quote q: Words")
+    == ["1: quote q is malformed: it needs \"from\", with the name of its source"]
+  expect mistakes("quote q: Words\n from: s, t")
+    == ["2: quote q is malformed: a quote is from just one source"]
+}
+
+test "a mistake in a passage's tags makes its source malformed" {
+  expect mistakes("source s: S\n passage:\n | It is\n | not} safe")
+    == ["4: source s is malformed: a } has no \{ before it"]
+}

@@ -4,8 +4,9 @@ import io
 import ./notebook
 import ./report
 
-// Traces each conclusion of a research notebook back to its evidence. Exits with 1 if anything is
-// rejected or malformed.
+// Traces each conclusion of a research notebook back to its evidence, and checks its quotations
+// for dropped qualifiers. Exits with 1 if it rejects a conclusion, flags a quotation or finds a
+// problem.
 data Options {
   notebook: cli.FileOrDash?,  // the notebook to check (standard input if it's left out)
 }

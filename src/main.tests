@@ -16,10 +16,12 @@ test "reads a file, or standard input" with scenarios {
   })
 }
 
-test "a rejected conclusion or a problem exits with 1" with scenarios {
+test "a rejected conclusion, a flagged quotation or a problem exits with 1" with scenarios {
   with_tool(() => {
     expect run_command("", input: "conclusion c: C").exit_code == 1
     expect run_command("", input: sound + "oops").exit_code == 1
+    flagged = sound + "  passage: It's \{not} safe\nquote q: It's ... safe\n  from: s"
+    expect run_command("", input: flagged).exit_code == 1
     expect run_command("", input: "").exit_code == 0
   })
 }

@@ -2,6 +2,7 @@
 import unicode
 import ./entry { Entry, Kind, Reference }
 import ./outline { Problem }
+import ./quotation { Finding }
 
 // The problems are in the order of their lines.
 pub data Notebook { entries: List<Entry>, problems: List<Problem> }
@@ -21,6 +22,7 @@ pub fn parse(input: [u8]) -> Notebook {
     }
   }
 
+  check_quotations(edit entries, edit problems)
   problems.sort_by(problem => problem.line)
   Notebook { entries, problems }
 }
@@ -50,8 +52,8 @@ fn index_names(edit entries: List<Entry>, edit problems: List<Problem>) -> Map<T
 
 table can_refer(referrer: Kind, target: Kind) -> Bool {
   :assertion or :conclusion | _       => true
-  :source                   | :source => true
-  :source                   | _       => false
+  :source or :quote         | :source => true
+  :source or :quote         | _       => false
 }
 
 type BadReference = unknown | not_a_source(Kind)
@@ -72,4 +74,26 @@ fn resolve(
   target = positions.get(unicode.name_key(reference.name)) else fail BadReference.unknown
   if not can_refer(referrer, kinds[target]) { fail BadReference.not_a_source(kinds[target]) }
   target
+}
+
+// A quote whose words aren't in its source's passage is malformed, so that it supports nothing.
+fn check_quotations(edit entries: List<Entry>, edit problems: List<Problem>) {
+  for at in 0..entries.size {
+    if entries[at].kind is not :quote or entries[at].is_malformed { continue }
+    source = entries[at].references[0].target else continue
+    entries[at].finding = finding_for(entries[at], entries[source])
+    if entries[at].finding is :absent {
+      message = "the passage of {entries[source].title()} doesn't have these words in this order"
+      problem = Problem { line: entries[at].line, message }
+      entries[at].mark_malformed(problem, edit problems)
+    }
+  }
+}
+
+fn finding_for(quote: Entry, source: Entry) -> Finding {
+  if source.passage is some(passage) and not source.is_malformed {
+    quotation.check(quote.text, passage)
+  } else {
+    :unchecked
+  }
 }

@@ -3,15 +3,23 @@ import printf
 import ./entry { Entry }
 import ./notebook { Notebook }
 import ./outline { Problem }
+import ./quotation { Finding, Omission }
 import ./support { Support, Verdict }
 import ./tracing { Outcome, Step, Tracer }
 
 // Deeper steps of a trace show their depth as a number, and aren't indented any further.
 const max_indented_depth = 16
 
-pub data Totals { standing: Int = 0, rejected: Int = 0, problems: Int = 0 }
+pub data Totals {
+  standing: Int = 0,
+  rejected: Int = 0,
+  faithful: Int = 0,
+  flagged: Int = 0,
+  unchecked: Int = 0,
+  problems: Int = 0,
+}
 
-pub fn Totals.is_clean(self) -> Bool { @rejected == 0 and @problems == 0 }
+pub fn Totals.is_clean(self) -> Bool { @rejected == 0 and @flagged == 0 and @problems == 0 }
 
 // Passes the report to `add` a line at a time, since it can be much longer than the notebook.
 pub fn write<E>(take notebook: Notebook, add: fn([u8]) fails E) -> Totals fails E {
@@ -23,8 +31,12 @@ fn write_sections<E>(take notebook: Notebook, print: fn(Str) fails E) -> Totals 
   var totals = Totals { problems: notebook.problems.size }
   support = Support(take notebook.entries)
   write_conclusions(support, edit totals, print)
+  write_quotations(support.entries, edit totals, print)
   write_problems(notebook.problems, print)
   print("Conclusions: {totals.standing} standing, {totals.rejected} rejected")
+  print(
+    "Quotations: {totals.faithful} faithful, {totals.flagged} flagged, {totals.unchecked} unchecked"
+  )
   print("Problems: {totals.problems}")
   totals
 }
@@ -74,7 +86,18 @@ fn trace_line(entries: [Entry], step: Step) -> Text {
   (some(target), some(outcome)) = (reference.target, step.outcome)
     else return "{start} {reference.name} [bad reference at line {reference.line}]"
 
-  "{start} {entries[target].description(label(outcome))}"
+  entry = entries[target]
+  quote_label = if is_well_formed_quote(entry) { finding_label(entry.finding) } else { "" }
+  "{start} {entry.description("{quote_label}{label(outcome)}")}"
+}
+
+fn is_well_formed_quote(entry: Entry) -> Bool { entry.kind is :quote and not entry.is_malformed }
+
+table finding_label(finding: Finding) -> Str {
+  :unchecked                   => " [unchecked]"
+  :absent                      => " [not in its passage]"
+  :faithful                    => " [faithful]"
+  :flagged(_) or :ambiguous(_) => " [flagged]"
 }
 
 table label(outcome: Outcome) -> Str {
@@ -86,6 +109,43 @@ table label(outcome: Outcome) -> Str {
   :traced_above => " [traced above]"
   :own_trace    => " [has its own trace]"
 }
+
+fn write_quotations<E>(entries: [Entry], edit totals: Totals, print: fn(Str) fails E) fails E {
+  for quote in entries {
+    if not is_well_formed_quote(quote) { continue }
+    match quote.finding {
+      :unchecked => totals.unchecked += 1
+      :absent => panic("a quote that isn't in its passage is malformed")
+      :faithful => totals.faithful += 1
+      :flagged(omissions) | :ambiguous(omissions) => {
+        totals.flagged += 1
+        write_flag(quote, omissions, print)
+      }
+    }
+  }
+}
+
+fn write_flag<E>(quote: Entry, omissions: [Omission], print: fn(Str) fails E) fails E {
+  source = quote.references[0].name
+  if quote.finding is :ambiguous(_) {
+    print("FLAGGED: {quote.description(" [ambiguous]")}")
+    print("  It fits the passage of {source} in several ways, and some of them drop a qualifier.")
+    print("  Quote more words to show which is meant. This is one that does:")
+  } else {
+    print("FLAGGED: {quote.description()}")
+    print("  It drops a qualifier from the passage of {source}.")
+  }
+
+  for omission in omissions {
+    print("    Statement: \"{omission.statement}\"")
+    print("      Dropped qualifier: {quoted_list(omission.qualifiers)}")
+    print("      Missing words: {quoted_list(omission.missing)}")
+  }
+
+  print("")
+}
+
+fn quoted_list(texts: [Text]) -> Text { texts.map(text => "\"{text}\"").join(", ") }
 
 fn write_problems<E>(problems: [Problem], print: fn(Str) fails E) fails E {
   for problem in problems { print("PROBLEM: line {problem.line}: {problem.message}") }

@@ -45,6 +45,7 @@ test "reports each verdict, and then the problems" {
     PROBLEM: line 6: conclusion broken is malformed: its name must be followed by a colon and its text
 
     Conclusions: 1 standing, 3 rejected
+    Quotations: 0 faithful, 0 flagged, 0 unchecked
     Problems: 2
 
     """
@@ -90,4 +91,67 @@ test "a deep trace numbers its levels" {
   margin = " ".repeat(36)
   expect output.contains("\n{margin}cites source s17 ")
   expect output.contains("\n{margin}(level 18) cites source s18 ")
+}
+
+test "a flagged quotation is shown with its missing words, even if nothing rests on it" {
+  input = """
+    source lab: Lab
+      passage: In rats it was \{not} at all safe.
+      | In dogs it was quite safe.
+    quote rats: rats it was ... safe
+      from: lab
+    quote either: In ... it was ... safe
+      from: lab
+    quote dogs: dogs it was ... safe
+      from: lab
+    """
+  expect report_on(input) == """
+    FLAGGED: quote rats (line 4): rats it was ... safe
+      It drops a qualifier from the passage of lab.
+        Statement: "In rats it was not at all safe"
+          Dropped qualifier: "not"
+          Missing words: "In", "not at all"
+
+    FLAGGED: quote either (line 6) [ambiguous]: In ... it was ... safe
+      It fits the passage of lab in several ways, and some of them drop a qualifier.
+      Quote more words to show which is meant. This is one that does:
+        Statement: "In rats it was not at all safe"
+          Dropped qualifier: "not"
+          Missing words: "rats", "not at all"
+
+    Conclusions: 0 standing, 0 rejected
+    Quotations: 1 faithful, 2 flagged, 0 unchecked
+    Problems: 0
+
+    """
+}
+
+test "a quotation with no passage supports a conclusion, and a misquotation doesn't" {
+  input = """
+    conclusion c: C
+      rests on: invented, trusted
+    quote invented: It never works
+      from: lab
+    quote trusted: It works
+      from: diary
+    source lab: Lab
+      firsthand
+      passage: It works.
+    source diary: Diary
+      firsthand
+    """
+  expect report_on(input) == """
+    STANDS: conclusion c (line 1): C
+      It reaches firsthand evidence: c -> trusted -> diary
+        rests on quote invented (line 3) [malformed]: It never works
+        rests on quote trusted (line 5) [unchecked]: It works
+          is from source diary (line 10) [firsthand]: Diary
+
+    PROBLEM: line 3: quote invented is malformed: the passage of source lab doesn't have these words in this order
+
+    Conclusions: 1 standing, 0 rejected
+    Quotations: 0 faithful, 0 flagged, 1 unchecked
+    Problems: 1
+
+    """
 }
