@@ -45,6 +45,8 @@ pub data Entry {
 
 pub fn Entry.title(self) -> Text { "{@kind.word} {@name}" }
 
+pub fn Entry.is_flagged(self) -> Bool { @finding is :flagged(_) | :ambiguous(_) }
+
 pub fn Entry.description(self, labels: Str = "") -> Text {
   heading = "{@title()} (line {@line}){labels}"
   if @text.is_empty() { heading } else { "{heading}: {@text}" }

@@ -60,7 +60,14 @@ fn write_conclusions<E>(support: Support, edit totals: Totals, print: fn(Str) fa
 
 fn explanation(entries: [Entry], verdict: Verdict) -> List<Text> {
   match verdict {
-    :stands(route) => ["It reaches firsthand evidence: {chain(entries, route)}"]
+    :stands(route) => {
+      var lines: List<Text> = ["It reaches firsthand evidence: {chain(entries, route)}"]
+      if route.any(at => entries[at].is_flagged()) {
+        lines.push("Warning: every way to its evidence goes through a flagged quotation.")
+      }
+
+      lines
+    }
     :circular(way) => {
       entrance = way.find(way[way.size - 1]) else panic("a list has its own last item")
       var lines: List<Text> = ["Its support is circular, and reaches no firsthand evidence."]

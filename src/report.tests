@@ -155,3 +155,28 @@ test "a quotation with no passage supports a conclusion, and a misquotation does
 
     """
 }
+
+test "a conclusion is warned about a flagged quotation only if it has no other way to evidence" {
+  input = """
+    conclusion c: C
+      rests on: clipped, longer
+    quote clipped: It is ... safe
+      from: lab
+    source lab: Lab
+      firsthand
+      passage: It is \{not} safe.
+    claim longer: A longer way
+      rests on: review
+    source review: Review
+    """
+  expect report_on(input).starts_with("""
+    STANDS: conclusion c (line 1): C
+      It reaches firsthand evidence: c -> clipped -> lab
+      Warning: every way to its evidence goes through a flagged quotation.
+    """)
+  expect report_on(input + "\n  cites: lab").starts_with("""
+    STANDS: conclusion c (line 1): C
+      It reaches firsthand evidence: c -> longer -> review -> lab
+        rests on quote clipped (line 3) [flagged]: It is ... safe
+    """)
+}

@@ -5,7 +5,7 @@ import ./routes { Node, Routes }
 
 // Each list holds positions of entries, and starts at the entry that was judged.
 pub type Verdict =
-  | stands(List<Size>)    // This ends at a firsthand source.
+  | stands(List<Size>)    // This ends at a firsthand source, and avoids flagged quotes if it can.
   | circular(List<Size>)  // This ends at an entry that it has already passed.
   | unsupported
   | malformed
@@ -14,6 +14,7 @@ pub type Support {
   pub readonly entries: List<Entry>,
   links: graph.Graph,
   to_evidence: Routes,
+  around_flags: Routes,  // These lead to evidence too, but through no flagged quotation.
   to_loops: Routes,
 }
 
@@ -26,12 +27,16 @@ pub fn Support.new(take entries: List<Entry>) -> Support {
     links: nodes[at].links,
   }))
 
-  Support { entries, links, to_evidence: Routes(nodes), to_loops }
+  around_flags =
+    Routes(entries.map(each => if each.is_flagged() { dead_end() } else { node_of(each) }))
+  Support { entries, links, to_evidence: Routes(nodes), around_flags, to_loops }
 }
+
+fn dead_end() -> Node { Node { is_goal: false, links: [] } }
 
 // A malformed entry is a dead end, whatever it says.
 fn node_of(entry: Entry) -> Node {
-  if entry.is_malformed { return Node { is_goal: false, links: [] } }
+  if entry.is_malformed { return dead_end() }
   Node {
     is_goal: entry.is_firsthand,
     links: entry.references.filter_map(reference => reference.target),
@@ -40,6 +45,7 @@ fn node_of(entry: Entry) -> Node {
 
 pub fn Support.verdict(self, start: Size) -> Verdict {
   if @entries[start].is_malformed { return :malformed }
+  if @around_flags.route(start) is some(route) { return :stands(route) }
   if @to_evidence.route(start) is some(route) { return :stands(route) }
   if @way_into_loop(start) is some(way) { :circular(way) } else { :unsupported }
 }
