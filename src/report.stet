@@ -50,7 +50,8 @@ fn write_conclusions<E>(support: Support, edit totals: Totals, print: fn(Str) fa
     print("{if verdict is :stands(_) { "STANDS" } else { "REJECTED" }}: {entry.description()}")
     for line in explanation(support.entries, verdict) { print("  {line}") }
 
-    if verdict is not :malformed {
+    if verdict is not :malformed and entry.references.size > 0 {
+      print("  Trace:")
       for step in tracer.trace(support.entries, at) { print(trace_line(support.entries, step)) }
     }
 

@@ -24,6 +24,7 @@ test "reports each verdict, and then the problems" {
   expect report_on(input) == """
     STANDS: conclusion good (line 1): Good
       It reaches firsthand evidence: good -> lab
+      Trace:
         rests on source lab (line 7) [firsthand]: Lab
         rests on lost [bad reference at line 2]
 
@@ -31,6 +32,7 @@ test "reports each verdict, and then the problems" {
       Its support is circular, and reaches no firsthand evidence.
       Way in: round -> a
       Loop: a -> b -> a
+      Trace:
         rests on source a (line 9): A
           cites source b (line 11): B
             cites source a (line 9) [loops back]: A
@@ -71,6 +73,7 @@ test "shared support is traced once, and a conclusion only under its own heading
   expect report_on(input).starts_with("""
     REJECTED: conclusion first (line 1): First
       It reaches no firsthand evidence.
+      Trace:
         rests on claim shared (line 5): Shared
           rests on source rumor (line 7) [dead end]: Rumor
         rests on conclusion second (line 3) [has its own trace]: Second
@@ -78,6 +81,7 @@ test "shared support is traced once, and a conclusion only under its own heading
 
     REJECTED: conclusion second (line 3): Second
       It reaches no firsthand evidence.
+      Trace:
         rests on claim shared (line 5) [traced above]: Shared
 
     """)
@@ -143,6 +147,7 @@ test "a quotation with no passage supports a conclusion, and a misquotation does
   expect report_on(input) == """
     STANDS: conclusion c (line 1): C
       It reaches firsthand evidence: c -> trusted -> diary
+      Trace:
         rests on quote invented (line 3) [malformed]: It never works
         rests on quote trusted (line 5) [unchecked]: It works
           is from source diary (line 10) [firsthand]: Diary
@@ -177,6 +182,7 @@ test "a conclusion is warned about a flagged quotation only if it has no other w
   expect report_on(input + "\n  cites: lab").starts_with("""
     STANDS: conclusion c (line 1): C
       It reaches firsthand evidence: c -> longer -> review -> lab
+      Trace:
         rests on quote clipped (line 3) [flagged]: It is ... safe
     """)
 }
