@@ -1,4 +1,8 @@
+import random
 import ./notebook
+
+const example: [u8] = embed "../examples/drug.txt"
+const example_report: [u8] = embed "../examples/drug.report.txt"
 
 fn report_on(input: [u8]) -> Text {
   var output = List<u8>()
@@ -185,4 +189,61 @@ test "a conclusion is warned about a flagged quotation only if it has no other w
       Trace:
         rests on quote clipped (line 3) [flagged]: It is ... safe
     """)
+}
+
+test "the example notebook gives the example report" {
+  expect report_on(example).bytes == example_report
+}
+
+const damage: List<Text> = [
+  "",
+  "\n",
+  "\n  ",
+  "\n|",
+  "\r",
+  " ",
+  ":",
+  ",",
+  "#",
+  "\{",
+  "}",
+  "[[",
+  "]]",
+  "\\",
+  "...",
+  "…",
+  ". A",
+  "-.5",
+  "'",
+  "药",
+  "\u{301}",
+  "\u{ad}",
+  "\u{1b}",
+  "\n  firsthand\n",
+  "\n  from: blog\n",
+  "\n  rests on: safe\n",
+  "\nsource trial: T\n",
+  "\nquote q: X ... the\n  from: trial\n",
+]
+
+fn expect_safe_report(input: [u8]) {
+  lines = report_on(input).lines().map(line => copy line)
+  expect lines[lines.size - 1].starts_with("Problems: ")
+  expect not lines.any(line => line.char_list().any(c => c.is_unsafe_to_print()))
+}
+
+test "any bytes get a report" (input: List<u8>) { expect_safe_report(input) }
+
+test "a damaged notebook still gets a report" {
+  var rng = random.new(6)
+  for _ in 0..2000 {
+    var input = copy example
+    for _ in 0..1 + rng.below(6) {
+      start = rng.below(input.size)
+      end = min(start + rng.below(4), input.size)
+      input = concat([input[..start], damage[rng.below(damage.size)], input[end..]])
+    }
+
+    expect_safe_report(input)
+  }
 }

@@ -1,0 +1,45 @@
+#!/bin/sh
+# Runs the built program, $PROGRAM, on notebooks that are far larger than a researcher's.
+set -eu
+
+# Checks the notebook in the file `in`, for an exit code and some lines of the report.
+expect_report() {
+  code=0
+  "$PROGRAM" in > out || code=$?
+  [ "$code" = "$1" ] || { echo "expected exit code $1, but got $code"; exit 1; }
+  shift
+  for line in "$@"; do
+    grep -qF -- "$line" out || { echo "expected '$line' in the report"; exit 1; }
+  done
+}
+
+# One loop of 200,000 sources, each of which cites the next two. Then a way out at its far end.
+awk 'BEGIN {
+  n = 200000
+  print "conclusion c: C\n  rests on: s0"
+  for (i = 0; i < n; i++) printf "source s%d: S\n  cites: s%d, s%d\n", i, (i + 1) % n, (i + 2) % n
+}' > in
+expect_report 1 'Loop: s0 -> s2 -> s4' 's199998 -> s0' 'Conclusions: 0 standing, 1 rejected'
+printf '  cites: lab\nsource lab: Lab\n  firsthand\n' >> in
+expect_report 0 's199999 -> lab' 'Conclusions: 1 standing, 0 rejected'
+
+# A passage as long as a book, with 20,000 qualifiers and 2,000 quotations.
+awk 'BEGIN {
+  print "source book: Book\n  firsthand\n  passage:"
+  for (i = 0; i < 20000; i++) printf "    | Drug d%d was {never} safe for group g%d at all.\n", i, i
+  for (i = 0; i < 20000; i += 10) {
+    printf "quote q%d: Drug d%d was %s ... for group g%d\n", i, i, i % 20 ? "never" : "", i
+    printf "  from: book\nconclusion c%d: C\n  rests on: q%d\n", i, i
+  }
+}' > in
+expect_report 1 'Quotations: 1000 faithful, 1000 flagged' 'Conclusions: 2000 standing'
+
+# A quotation of 500 runs, each of which fits at any of 50,000 words.
+awk 'BEGIN {
+  printf "source chant: Chant\n  passage:"
+  for (i = 0; i < 50000; i++) printf (i == 25000 ? " {la}" : " la")
+  printf "\nquote q: la"
+  for (i = 1; i < 500; i++) printf " ... la"
+  print "\n  from: chant"
+}' > in
+expect_report 1 '[ambiguous]'
