@@ -17,8 +17,41 @@ pub type Support {
   around_flags: Routes,  // These lead to evidence too, but through no flagged quotation.
   to_loops: Routes,
 }
+  claim @to_evidence.nodes.size == @entries.size and @around_flags.nodes.size == @entries.size
+  claim every at in 0..@entries.size {
+    mirrors(@to_evidence.nodes[at], @entries[at])
+      and (is_dead_end(@around_flags.nodes[at])
+        or @around_flags.nodes[at] == @to_evidence.nodes[at])
+  }
+
+spec fn refers_to(entry: Entry, target: Size) -> Bool {
+  any reference in entry.references { reference.target == target }
+}
+
+spec fn is_dead_end(node: Node) -> Bool { not node.is_goal and node.links.size == 0 }
+
+spec fn mirrors(node: Node, entry: Entry) -> Bool {
+  if entry.is_malformed { return is_dead_end(node) }
+  node.is_goal == entry.is_firsthand
+    and (every link in node.links { refers_to(entry, link) })
+    and every reference in entry.references {
+      if reference.target is some(target) { node.links.has(target) }
+    }
+}
+
+// Whether `chain` leads from `start` to firsthand evidence, through well-formed entries that each
+// have a resolved reference to the next.
+pub spec fn is_chain_of_evidence(entries: [Entry], start: Size, chain: [Size]) -> Bool {
+  chain.size > 0
+    and chain[0] == start
+    and (every at in chain { at < entries.size and not entries[at].is_malformed })
+    and (every step in 1..chain.size { refers_to(entries[chain[step - 1]], chain[step]) })
+    and entries[chain[chain.size - 1]].is_firsthand
+}
 
 pub fn Support.new(take entries: List<Entry>) -> Support {
+  claim identical(result.entries, old entries)
+
   nodes = entries.map(each => node_of(each))
   links = graph.Graph.of(nodes, (edges, node) => edges.add_all(node.links.map(link => Int(link))))
   loops = links.cycles()
@@ -36,6 +69,8 @@ fn dead_end() -> Node { Node { is_goal: false, links: [] } }
 
 // A malformed entry is a dead end, whatever it says.
 fn node_of(entry: Entry) -> Node {
+  claim mirrors(result, entry)
+
   if entry.is_malformed { return dead_end() }
   Node {
     is_goal: entry.is_firsthand,
@@ -44,6 +79,17 @@ fn node_of(entry: Entry) -> Node {
 }
 
 pub fn Support.verdict(self, start: Size) -> Verdict {
+  claim if result is :stands(chain) { is_chain_of_evidence(@entries, start, chain) }
+
+  // Any chain of evidence is enough, whatever loops, mistakes or flags there are beside it.
+  claim every chain: List<Size> {
+    if is_chain_of_evidence(@entries, start, chain) { result is :stands(_) }
+  } by {
+    if is_chain_of_evidence(@entries, start, chain) {
+      routes.no_route_is_missed(@to_evidence, start, chain)
+    }
+  }
+
   if @entries[start].is_malformed { return :malformed }
   if @around_flags.route(start) is some(route) { return :stands(route) }
   if @to_evidence.route(start) is some(route) { return :stands(route) }
