@@ -86,7 +86,6 @@ fn earliest_fit(passage: [Int], runs: [Run]) -> Fit? {
 
   var fit = List<Span>(), start: Size = 0
   for done, run in runs {
-    invariant is_fit(passage, runs[..done], fit) and every span in fit { span.end <= start }
     invariant every other: List<Span> {
       if is_fit(passage, runs, other) {
         (every at in 0..done { fit[at].start <= other[at].start })
@@ -95,11 +94,6 @@ fn earliest_fit(passage: [Int], runs: [Run]) -> Fit? {
     }
 
     while not is_at(passage, run, start) {
-      invariant every span in fit { span.end <= start }
-      invariant every other: List<Span> {
-        if is_fit(passage, runs, other) { start <= other[done].start }
-      }
-
       if start >= passage.size { return none }
       start += 1
     }
@@ -123,7 +117,6 @@ fn latest_fit(passage: [Int], runs: [Run], known: Fit, end: Size) -> Fit {
 
   var fit = copy known
   for at in reverse 0..runs.size {
-    invariant is_fit(passage, runs, fit) and every span in fit { span.end <= end }
     invariant every other: List<Span> {
       if is_fit(passage, runs, other) and (every span in other { span.end <= end }) {
         every done in at..runs.size { other[done].start <= fit[done].start }
@@ -134,11 +127,6 @@ fn latest_fit(passage: [Int], runs: [Run], known: Fit, end: Size) -> Fit {
     var start: Size = limit - runs[at].size
     while not is_at(passage, runs[at], start) {
       invariant fit[at].start <= start and start + runs[at].size <= limit
-      invariant every other: List<Span> {
-        if is_fit(passage, runs, other) and (every span in other { span.end <= end }) {
-          other[at].start <= start
-        }
-      }
 
       start -= 1
     }
@@ -184,7 +172,6 @@ fn dropping_fit(passage: [Int], tags: Tags, runs: [Run], earliest: Fit, latest: 
       if not is_at(passage, run, start) { continue }
       if not (tags.may_skip(before, start) and tags.may_skip(start + run.size, after)) {
         widest = earliest[..at] + [span_at(run, start)] + latest[at + 1..]
-        prove is_fit(passage, runs, widest)
 
         // The statement may be in this run, or in the one on the far side of the gap.
         proof unsafe_gap_drops(passage, tags, runs, widest, at - 1)

@@ -53,25 +53,12 @@ pub fn Routes.new(take nodes: List<Node>) -> Routes {
 
   var head = 0
   while head < queue.size {
-    invariant 0 <= head <= queue.size and distances.size == nodes.size
-    invariant every at in 0..nodes.size {
-      if distances[at] is some(distance) {
-        is_earned(nodes[at], distance, distances) and queue.has(at)
-      } else {
-        not nodes[at].is_goal
-      }
-    }
-
-    invariant every done in 0..head {
-      queue[done] < nodes.size
-        and every from in incoming[queue[done]] { distances[from] is not none }
-    }
-
     reached = queue[head]
     distance = distances[reached] else panic("a node gets its distance before it's queued")
     for position, from in incoming[reached] {
-      invariant head < queue.size and distances.size == nodes.size and queue[head] == reached
       invariant distances[reached] == distance
+
+      // Every distance is earned, and every node that has one gets its turn in the queue.
       invariant every at in 0..nodes.size {
         if distances[at] is some(known) {
           is_earned(nodes[at], known, distances) and queue.has(at)

@@ -77,13 +77,10 @@ pub fn Tags.new(word_count: Size, take qualifiers: List<Qualifier>) -> Tags {
   var latest_resume = List.filled(word_count + 1, word_count)
   var earliest_break = List.filled(word_count + 1, Size(0))
   for done, qualifier in qualifiers {
-    invariant latest_resume.size == word_count + 1 and earliest_break.size == word_count + 1
+    // Both tables are exact for the qualifiers so far, and each new one can only narrow a gap.
     invariant every at in 0..word_count + 1 {
       is_latest_resume(qualifiers[..done], word_count, at, latest_resume[at])
-    }
-
-    invariant every at in 0..word_count + 1 {
-      is_earliest_break(qualifiers[..done], at, earliest_break[at])
+        and is_earliest_break(qualifiers[..done], at, earliest_break[at])
     }
 
     for at in qualifier.statement.start + 1..qualifier.words.end {
