@@ -2,6 +2,7 @@
 import ./fitting { Run }
 import ./passage { Passage }
 import ./span { Span }
+import ./tags { keeps }
 import ./words
 
 pub type Finding =
@@ -36,7 +37,15 @@ pub fn check(quotation: Str, passage: Passage) -> Finding {
   }
 }
 
+spec fn is_in_order(spans: [Span]) -> Bool {
+  every later in 0..spans.size {
+    every earlier in 0..later { spans[earlier].end <= spans[later].start }
+  }
+}
+
 fn omissions(passage: Passage, kept: [Span]) -> List<Omission> {
+  proved require is_in_order(kept)
+
   var dropped = Map<Span, List<Text>>()
   for qualifier in passage.tags.dropped_by(kept) {
     dropped.get_or_insert(qualifier.statement, []).push(passage.excerpt(qualifier.words))
@@ -49,10 +58,23 @@ fn omissions(passage: Passage, kept: [Span]) -> List<Omission> {
   })
 }
 
-// The stretches of `statement` that aren't kept. The kept spans are in order.
+// The stretches of `statement` that aren't kept.
 fn gaps_in(statement: Span, kept: [Span]) -> List<Span> {
+  proved require is_in_order(kept)
+  claim every word: Int {
+    result.any(gap => gap.has(word)) == (statement.has(word) and not keeps(kept, word))
+  }
+
   var gaps = List<Span>(), start = statement.start
-  for each in kept {
+  for done, each in kept {
+    invariant start == statement.start or any span in kept[..done] { span.end == start }
+    invariant statement.start <= start
+      and every span in kept[..done] { not span.overlaps(statement) or span.end <= start }
+    invariant every word: Int {
+      gaps.any(gap => gap.has(word))
+        == (statement.has(word) and word < start and not keeps(kept, word))
+    }
+
     if not each.overlaps(statement) { continue }
     if start < each.start { gaps.push(Span { start, end: each.start }) }
     start = each.end
