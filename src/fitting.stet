@@ -125,11 +125,7 @@ fn latest_fit(passage: [Int], runs: [Run], known: Fit, end: Size) -> Fit {
 
     limit = if at + 1 < runs.size { fit[at + 1].start } else { end }
     var start: Size = limit - runs[at].size
-    while not is_at(passage, runs[at], start) {
-      invariant fit[at].start <= start and start + runs[at].size <= limit
-
-      start -= 1
-    }
+    while not is_at(passage, runs[at], start) { start -= 1 }
 
     fit[at] = span_at(runs[at], start)
   }

@@ -68,8 +68,6 @@ fn gaps_in(statement: Span, kept: [Span]) -> List<Span> {
   var gaps = List<Span>(), start = statement.start
   for done, each in kept {
     invariant start == statement.start or any span in kept[..done] { span.end == start }
-    invariant statement.start <= start
-      and every span in kept[..done] { not span.overlaps(statement) or span.end <= start }
     invariant every word: Int {
       gaps.any(gap => gap.has(word))
         == (statement.has(word) and word < start and not keeps(kept, word))
