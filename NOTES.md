@@ -22,3 +22,28 @@
 5. A quotation is only flagged for a qualifier that it can really have dropped, and I'm shown the
    missing words.
 6. Whatever is in my notebook, I get a report, and it can't send commands to my terminal.
+
+## Other rules
+- Keywords and names are compared without regard to case. All kinds of entry share one set of names,
+  and entries that share a name are all malformed.
+- `cites` and `rests on` may be repeated. Repeating any other field makes the entry malformed.
+- A `cites` or a `from` that names anything but a source is treated like an unknown reference.
+- Blank lines don't end an entry. A comment at the margin does, so indent one that's inside an entry.
+- A line that isn't UTF-8 makes its entry malformed, and the rest of the notebook is still checked.
+- A source is malformed if its passage's tags don't balance, a qualifier has no words or governs no
+  others, or a `[[statement]]` has no qualifier of its own. Its quotations are then unchecked.
+- A tag on a part of a word, as in `{un}safe`, covers the whole word.
+- A sentence ends at `.`, `!` or `?` before a space and a letter that isn't in lower case, except after
+  a single letter or a common English abbreviation. The stops of Chinese, Japanese, Hindi and Arabic
+  end one too. Where that guess is wrong, `[[…]]` overrides it.
+- A hyphen separates words. An apostrophe inside a word, and a number's sign and decimals, are part of
+  it. A symbol such as `<` or `%` is a word, and so is each letter of a script that has no spaces.
+- An ellipsis may skip no words at all, so a passage's own ellipsis can be quoted.
+- An insertion such as `[sic]` in a quotation counts as its words, so the quotation won't fit.
+- A flag shows one fit. That's the first one, with its parts close together, if it drops a qualifier.
+  Its missing words are those of each statement that lost a qualifier.
+- Every quotation is checked, whether or not anything rests on it. Only conclusions get a verdict.
+- A standing conclusion shows its shortest chain, avoiding flagged quotations if it can. A circular
+  one shows its nearest loop.
+- A trace stops at a firsthand source or another conclusion, and at an entry that the report has
+  already traced. Past 17 levels, it numbers them and stops indenting.
