@@ -1,5 +1,8 @@
 // These tests run the real main on a simulated machine.
+import random
 import server/scenarios { CommandResult, run_command, start_command }
+import ./model { Model }
+import ./sketches
 
 const sound = "conclusion c: C\n  rests on: s\nsource s: S\n  firsthand\n"
 
@@ -23,6 +26,17 @@ test "a rejected conclusion, a flagged quotation or a problem exits with 1" with
     flagged = sound + "  passage: It's \{not} safe\nquote q: It's ... safe\n  from: s"
     expect run_command("", input: flagged).exit_code == 1
     expect run_command("", input: "").exit_code == 0
+  })
+}
+
+test "a drawn notebook gets the model's output and exit code" (seed: u32) with scenarios {
+  with_tool(() => {
+    var rng = random.new(seed)
+    for _ in 0..5 {
+      model = Model { all: sketches.draw(edit rng) }
+      expect run_command("", input: sketches.written(model.all))
+        == CommandResult { exit_code: model.exit_code(), stdout: model.report() }
+    }
   })
 }
 

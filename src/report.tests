@@ -1,5 +1,7 @@
 import random
+import ./model { Model }
 import ./notebook
+import ./sketches
 
 const example: [u8] = embed "../examples/drug.txt"
 const example_report: [u8] = embed "../examples/drug.report.txt"
@@ -193,6 +195,21 @@ test "a conclusion is warned about a flagged quotation only if it has no other w
 
 test "the example notebook gives the example report" {
   expect report_on(example).bytes == example_report
+}
+
+test "a drawn notebook gets the model's report, to the letter" {
+  var rng = random.new(5), reports = List<Text>()
+  for _ in 0..4000 {
+    all = sketches.draw(edit rng)
+    report = report_on(sketches.written(all))
+    expect report == Model { all }.report()
+    reports.push(report)
+  }
+
+  // The drawing has to keep reaching the rarer parts of a report.
+  for part in ["Warning:", "Way in:", "[ambiguous]", "[faithful]", "also used", "wrong reference"] {
+    expect reports.count(report => report.contains(part)) >= 50
+  }
 }
 
 const damage: List<Text> = [

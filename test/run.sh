@@ -29,5 +29,13 @@ expect_text out 'Loop: c -> c'
 expect_exit 2 "$PROGRAM" missing
 expect_text err 'no such file or folder'
 
+# A report that's lost doesn't pass for a verdict, good or bad.
+if [ -c /dev/full ]; then
+  for notebook in sound circular; do
+    expect_exit 3 sh -c '"$0" "$1" > /dev/full' "$PROGRAM" "$notebook"
+    expect_text err 'the report is incomplete'
+  done
+fi
+
 expect_exit 0 "$PROGRAM" --help
 expect_text out usage
