@@ -1,4 +1,5 @@
 import random
+import ./drafts
 import ./model { Model }
 import ./notebook
 import ./sketches
@@ -210,6 +211,23 @@ test "a drawn notebook gets the model's report, to the letter" {
   for part in ["Warning:", "Way in:", "[ambiguous]", "[faithful]", "also used", "wrong reference"] {
     expect reports.count(report => report.contains(part)) >= 50
   }
+}
+
+test "a written passage and quotation get the flag and the missing words of a real fit" {
+  var rng = random.new(45), counts = [0; 5]
+  for _ in 0..6000 {
+    draft = drafts.draw(edit rng)
+    source = "source s: S\n  passage: {draft.written_passage()}"
+    report = report_on("{source}\nquote q: {draft.written_quotation(edit rng)}\n  from: s")
+    expected = draft.expected()
+    expect report.contains("Quotations: {expected.totals}") and report.contains(expected.phrase)
+
+    accusation = report.lines().filter(line => line.starts_with("    ")).map(line => copy line)
+    expect draft.fair_accusations().has(accusation)
+    counts[Int(expected)] += 1
+  }
+
+  expect counts.all(count => count > 200)
 }
 
 const damage: List<Text> = [
