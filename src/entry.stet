@@ -80,6 +80,7 @@ pub fn parse(block: Block, edit problems: List<Problem>) -> Entry? {
   check_encoding(heading) catch problem { entry.mark_malformed(problem, edit problems) }
   var seen = List<Field>()
   for item in block.fields {
+    check_encoding(item) catch problem { entry.mark_malformed(problem, edit problems) }
     entry.read_field(item, edit seen) catch problem { entry.mark_malformed(problem, edit problems) }
   }
 
@@ -119,7 +120,6 @@ fn Entry.read_field(edit self, item: Item, edit seen: List<Field>) {
   }
 
   seen.push_unique(field)
-  check_encoding(item)
   match field {
     :firsthand => {
       if value is not none or item.rest.size > 0 {
@@ -154,15 +154,23 @@ fn required_value(item: Item, field: Field) -> List<Line> {
 
 const separators = ascii_set(", ")
 
+// Fails with the first bad name, but only after reading the others, since they may be unknown.
 fn Entry.read_references(edit self, lines: [Line]) {
+  var mistakes = List<Problem>()
   for line in lines {
     for written in line.text.split(',') {
       name = written.trim()
       if name.is_empty() { continue }
-      check_name(name, line.number)
+      check_name(name, line.number) catch problem {
+        mistakes.push(problem)
+        continue
+      }
+
       @references.push(Reference { name, line: line.number })
     }
   }
+
+  if mistakes.size > 0 { fail mistakes[0] }
 }
 
 fn check_name(name: Str, line: Int) {

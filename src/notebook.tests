@@ -38,6 +38,20 @@ test "a malformed entry's unknown references are reported too, in the order of t
   expect notebook.problems.map(problem => problem.line) == [2, 3]
 }
 
+test "a bad name doesn't hide the unknown references after it" {
+  notebook = parse("claim a: A\n rests on: b c,\n | lost")
+  expect notebook.problems.map(problem => problem.line) == [2, 3]
+  expect notebook.messages()[1] == "3: claim a has an unknown reference: no entry is named lost"
+}
+
+test "a line that isn't UTF-8 doesn't hide the unknown references on its field's other lines" {
+  notebook = parse(concat(["claim a: A\n rests on: lost,\n | caf", [u8(0xe9)]]))
+  expect notebook.messages().first_items(2) == [
+    "2: claim a has an unknown reference: no entry is named lost",
+    "3: claim a is malformed: this line isn't UTF-8",
+  ]
+}
+
 test "the fields of a misspelled or commented heading don't pass to the entry above" {
   notebook = parse("source a: A\n{each("sorce b: B", "# source b: B")}\n  firsthand")
   expect notebook.entries.size == 1 and not notebook.entries[0].is_firsthand
