@@ -20,8 +20,11 @@ pub type Support {
   claim @to_evidence.nodes.size == @entries.size and @around_flags.nodes.size == @entries.size
   claim every at in 0..@entries.size {
     mirrors(@to_evidence.nodes[at], @entries[at])
-      and (is_dead_end(@around_flags.nodes[at])
-        or @around_flags.nodes[at] == @to_evidence.nodes[at])
+      and if @entries[at].is_flagged() {
+        is_dead_end(@around_flags.nodes[at])
+      } else {
+        @around_flags.nodes[at] == @to_evidence.nodes[at]
+      }
   }
 
 spec fn refers_to(entry: Entry, target: Size) -> Bool {
@@ -47,6 +50,12 @@ pub spec fn is_chain_of_evidence(entries: [Entry], start: Size, chain: [Size]) -
     and (every at in chain { at < entries.size and not entries[at].is_malformed })
     and (every step in 1..chain.size { refers_to(entries[chain[step - 1]], chain[step]) })
     and entries[chain[chain.size - 1]].is_firsthand
+}
+
+pub spec fn has_flag(entries: [Entry], chain: [Size]) -> Bool {
+  any at in chain {
+    at < entries.size and entries[at].finding is :flagged(_) | :ambiguous(_)
+  }
 }
 
 pub fn Support.new(take entries: List<Entry>) -> Support {
@@ -87,6 +96,17 @@ pub fn Support.verdict(self, start: Size) -> Verdict {
   } by {
     if is_chain_of_evidence(@entries, start, chain) {
       routes.no_route_is_missed(@to_evidence, start, chain)
+    }
+  }
+
+  // The chain only goes through a flagged quotation if every chain does.
+  claim every other: List<Size> {
+    if is_chain_of_evidence(@entries, start, other) and not has_flag(@entries, other) {
+      result is :stands(chain) and not has_flag(@entries, chain)
+    }
+  } by {
+    if is_chain_of_evidence(@entries, start, other) and not has_flag(@entries, other) {
+      routes.no_route_is_missed(@around_flags, start, other)
     }
   }
 
