@@ -9,6 +9,9 @@ pub type Routes {
   distances: List<Size?>,
 }
   claim @distances.size == @nodes.size
+  claim every node in @nodes {
+    every link in node.links { link < @nodes.size }
+  }
   claim every at in 0..@nodes.size {
     if @distances[at] is some(distance) {
       is_earned(@nodes[at], distance, @distances)
@@ -26,13 +29,16 @@ spec fn is_earned(node: Node, distance: Int, distances: [Size?]) -> Bool {
   }
 }
 
-// Whether `route` begins at `start`, follows only the nodes' links, and ends at a goal.
+// Whether `walk` begins at `start`, and follows only the nodes' links.
+pub spec fn is_walk(nodes: [Node], start: Int, walk: [Size]) -> Bool {
+  walk.size > 0
+    and walk[0] == start
+    and (every at in walk { at < nodes.size })
+    and every step in 1..walk.size { nodes[walk[step - 1]].links.has(walk[step]) }
+}
+
 pub spec fn is_route(nodes: [Node], start: Int, route: [Size]) -> Bool {
-  route.size > 0
-    and route[0] == start
-    and (every at in route { at < nodes.size })
-    and (every step in 1..route.size { nodes[route[step - 1]].links.has(route[step]) })
-    and nodes[route[route.size - 1]].is_goal
+  is_walk(nodes, start, route) and nodes[route[route.size - 1]].is_goal
 }
 
 // Searches backward from the goals, breadth first, so that a loop can never vouch for itself.

@@ -1,6 +1,6 @@
 // Decides whether an entry's support leads to firsthand evidence, and finds its loop if it doesn't.
-import graph
 import ./entry { Entry }
+import ./loops { Loops, is_way_into_loop }
 import ./routes { Node, Routes }
 
 // Each list holds positions of entries, and starts at the entry that was judged.
@@ -12,14 +12,15 @@ pub type Verdict =
 
 pub type Support {
   pub readonly entries: List<Entry>,
-  links: graph.Graph,
   to_evidence: Routes,
   around_flags: Routes,  // These lead to evidence too, but through no flagged quotation.
-  to_loops: Routes,
+  loops: Loops,
 }
   claim @to_evidence.nodes.size == @entries.size and @around_flags.nodes.size == @entries.size
+  claim @loops.routes.nodes.size == @entries.size
   claim every at in 0..@entries.size {
     mirrors(@to_evidence.nodes[at], @entries[at])
+      and @loops.routes.nodes[at].links == @to_evidence.nodes[at].links
       and if @entries[at].is_flagged() {
         is_dead_end(@around_flags.nodes[at])
       } else {
@@ -42,14 +43,23 @@ spec fn mirrors(node: Node, entry: Entry) -> Bool {
     }
 }
 
-// Whether `chain` leads from `start` to firsthand evidence, through well-formed entries that each
-// have a resolved reference to the next.
-pub spec fn is_chain_of_evidence(entries: [Entry], start: Size, chain: [Size]) -> Bool {
+// Whether `chain` leads from `start` through well-formed entries that each have a resolved
+// reference to the next.
+spec fn is_chain(entries: [Entry], start: Size, chain: [Size]) -> Bool {
   chain.size > 0
     and chain[0] == start
     and (every at in chain { at < entries.size and not entries[at].is_malformed })
-    and (every step in 1..chain.size { refers_to(entries[chain[step - 1]], chain[step]) })
-    and entries[chain[chain.size - 1]].is_firsthand
+    and every step in 1..chain.size { refers_to(entries[chain[step - 1]], chain[step]) }
+}
+
+pub spec fn is_chain_of_evidence(entries: [Entry], start: Size, chain: [Size]) -> Bool {
+  is_chain(entries, start, chain) and entries[chain[chain.size - 1]].is_firsthand
+}
+
+// Whether `chain` ends at an entry that it has already passed.
+pub spec fn is_circular_chain(entries: [Entry], start: Size, chain: [Size]) -> Bool {
+  is_chain(entries, start, chain)
+    and any at in 0..chain.size - 1 { chain[at] == chain[chain.size - 1] }
 }
 
 pub spec fn has_flag(entries: [Entry], chain: [Size]) -> Bool {
@@ -62,16 +72,10 @@ pub fn Support.new(take entries: List<Entry>) -> Support {
   claim identical(result.entries, old entries)
 
   nodes = entries.map(each => node_of(each))
-  links = graph.Graph.of(nodes, (edges, node) => edges.add_all(node.links.map(link => Int(link))))
-  loops = links.cycles()
-  to_loops = Routes(List.filled_by(nodes.size, at => Node {
-    is_goal: loops[at] is not none,
-    links: nodes[at].links,
-  }))
-
+  loops = Loops(nodes)
   around_flags =
     Routes(entries.map(each => if each.is_flagged() { dead_end() } else { node_of(each) }))
-  Support { entries, links, to_evidence: Routes(nodes), around_flags, to_loops }
+  Support { entries, to_evidence: Routes(nodes), around_flags, loops }
 }
 
 fn dead_end() -> Node { Node { is_goal: false, links: [] } }
@@ -110,18 +114,20 @@ pub fn Support.verdict(self, start: Size) -> Verdict {
     }
   }
 
+  // A loop that's given is in the notebook, and only evidence excuses one from being given.
+  claim if result is :circular(way) { is_circular_chain(@entries, start, way) }
+  claim every chain: List<Size> {
+    if is_circular_chain(@entries, start, chain) { result is :stands(_) | :circular(_) }
+  } by {
+    prove if is_circular_chain(@entries, start, chain) {
+      is_way_into_loop(@loops.routes.nodes, start, chain)
+    }
+  }
+
+  claim (result is :malformed) == @entries[start].is_malformed
+
   if @entries[start].is_malformed { return :malformed }
   if @around_flags.route(start) is some(route) { return :stands(route) }
   if @to_evidence.route(start) is some(route) { return :stands(route) }
-  if @way_into_loop(start) is some(way) { :circular(way) } else { :unsupported }
-}
-
-// The way to the nearest entry that's on a loop, and then around its shortest loop.
-fn Support.way_into_loop(self, start: Size) -> List<Size>? {
-  var way = try @to_loops.route(start)
-  entrance = way[way.size - 1]
-  round = @links.shortest_path(entrance, at => at == entrance) else panic("it's on a loop")
-  for at in round[1..] { way.push(at) }
-
-  way
+  if @loops.way_from(start) is some(way) { :circular(way) } else { :unsupported }
 }
