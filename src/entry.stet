@@ -1,6 +1,6 @@
 // Reads one entry of a notebook. Its references are only names until the notebook resolves them.
 import unicode
-import ./outline { Block, Item, Line, Problem }
+import ./outline { Block, Item, Line, Problem, has_number }
 import ./passage { Passage }
 import ./quotation { Finding }
 
@@ -57,8 +57,31 @@ pub fn Entry.mark_malformed(edit self, problem: Problem, edit problems: List<Pro
   problems.push(Problem { ..problem, message: "{@title()} is malformed: {problem.message}" })
 }
 
+// Whether its lines are the block's, and it's only firsthand if it's a source that says so.
+pub spec fn Entry.is_from(self, block: Block) -> Bool {
+  block.heading?.first.number == @line
+    and (every reference in @references { block.has_line(reference.line) })
+    and if @is_firsthand {
+      @kind is :source and any item in block.fields { says_firsthand(item) }
+    }
+}
+
+spec fn says_firsthand(item: Item) -> Bool {
+  "firsthand".equals_no_case_ascii(item.first.text) and item.rest.size == 0
+}
+
+pub spec fn Entry.is_unresolved(self) -> Bool {
+  @finding is :unchecked and every reference in @references { reference.target is none }
+}
+
 // Returns none if the block doesn't even give a kind and a name.
 pub fn parse(block: Block, edit problems: List<Problem>) -> Entry? {
+  // A block gets a problem exactly when it doesn't give a well-formed entry, and at its own lines.
+  claim (old problems).is_prefix_of(problems)
+  claim block.is_empty() or (problems.size == old problems.size) == (result?.is_malformed == false)
+  claim every at in (old problems.size)..problems.size { block.has_line(problems[at].line) }
+  claim if result is some(entry) { entry.is_from(block) and entry.is_unresolved() }
+
   heading = block.heading else {
     message = "this line isn't part of any entry (a comment at the margin ends the one above)"
     for item in block.fields { problems.push(Problem { line: item.first.number, message }) }
@@ -107,6 +130,19 @@ fn parse_heading(heading: Item) -> Entry {
 }
 
 fn Entry.read_field(edit self, item: Item, edit seen: List<Field>) {
+  claim if fails problem { item.has_line(problem.line) }
+  claim @kind == old @kind
+    and @line == old @line
+    and @is_malformed == old @is_malformed
+    and @finding == old @finding
+  claim if @is_firsthand {
+    old @is_firsthand or (@kind is :source and says_firsthand(item))
+  }
+
+  claim every reference in @references {
+    (old @references).has(reference) or (item.has_line(reference.line) and reference.target is none)
+  }
+
   line = item.first.number
   (label, value) = item.cut_label()
   allowed = Field.all.filter(each => is_field_of(@kind, each))
@@ -156,6 +192,12 @@ const separators = ascii_set(", ")
 
 // Fails with the first bad name, but only after reading the others, since they may be unknown.
 fn Entry.read_references(edit self, lines: [Line]) {
+  claim if fails problem { has_number(lines, problem.line) }
+  claim every reference in @references {
+    (old @references).has(reference)
+      or (has_number(lines, reference.line) and reference.target is none)
+  }
+
   var mistakes = List<Problem>()
   for line in lines {
     for written in line.text.split(',') {

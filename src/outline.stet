@@ -14,6 +14,21 @@ pub data Item { first: Line, rest: List<Line> = [] }
 // nothing above them to belong to.
 pub data Block { heading: Item?, fields: List<Item> = [] }
 
+pub spec fn has_number(lines: [Line], number: Int) -> Bool {
+  any line in lines { line.number == number }
+}
+
+pub spec fn Item.has_line(self, number: Int) -> Bool {
+  @first.number == number or has_number(@rest, number)
+}
+
+pub spec fn Block.has_line(self, number: Int) -> Bool {
+  (@heading is some(heading) and heading.has_line(number))
+    or any item in @fields { item.has_line(number) }
+}
+
+pub spec fn Block.is_empty(self) -> Bool { @heading is none and @fields.size == 0 }
+
 pub fn Item.lines(self) -> List<Line> { [copy @first] + @rest }
 
 pub fn Item.text(self) -> Text {

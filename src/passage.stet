@@ -1,6 +1,6 @@
 // Reads a source's passage, in which `{…}` tags a qualifier, and `[[…]]` marks the statement that
 // the qualifiers directly inside it govern. Any other qualifier governs its sentence.
-import ./outline { Line, Problem }
+import ./outline { Line, Problem, has_number }
 import ./sentences
 import ./span { Span }
 import ./tags { Qualifier, Tags }
@@ -16,8 +16,16 @@ pub type Passage {
 }
 
 pub fn parse(lines: [Line]) -> Passage {
+  claim if fails problem { has_number(lines, problem.line) }
+
   var markup = Markup {}
-  for line in lines { markup.add_line(line) }
+  for line in lines {
+    invariant every number: Int {
+      if markup.has_tag_at(number) { has_number(lines, number) }
+    }
+
+    markup.add_line(line)
+  }
 
   markup.check_closed()
   all = words.split(markup.text)
@@ -57,12 +65,32 @@ type Markup {
   open_statements: List<Opening> = [],
 }
 
+spec fn Markup.has_tag_at(self, line: Int) -> Bool {
+  @open_qualifier?.line == line
+    or (any marked in @qualifiers { marked.line == line })
+    or any opening in @open_statements {
+      opening.line == line or any marked in opening.qualifiers { marked.line == line }
+    }
+}
+
 fn Markup.add_line(edit self, line: Line) {
+  claim if fails problem {
+    problem.line == line.number or (old self).has_tag_at(problem.line)
+  }
+
+  claim every number: Int {
+    if succeeds and @has_tag_at(number) { number == line.number or (old self).has_tag_at(number) }
+  }
+
   if line.text.is_empty() { return }
   if not @text.is_empty() { @text.push(' ') }
   chars = line.text.char_list()
   var at = 0
   while at < chars.size {
+    invariant every number: Int {
+      if @has_tag_at(number) { number == line.number or (old self).has_tag_at(number) }
+    }
+
     at += match chars[at..] {
       ['\\', escaped, ..] if escaped is '{' | '}' | '[' | ']' | '\\' => {
         @text.push_char(escaped)
