@@ -1,7 +1,7 @@
 // Reads a whole notebook, and resolves the names by which its entries refer to each other.
 import unicode
 import ./entry { Entry, Kind, Reference }
-import ./outline { Problem }
+import ./outline { Block, Problem }
 import ./quotation { Finding }
 
 // The problems are in the order of their lines.
@@ -51,17 +51,55 @@ spec fn are_namesakes_malformed(entries: [Entry]) -> Bool {
   }
 }
 
+spec fn has_problem_in(problems: [Problem], block: Block) -> Bool {
+  any problem in problems { block.has_line(problem.line) }
+}
+
+// Each entry comes from a block, which has a problem if the entry is malformed. So does a block
+// that gives no entry.
+spec fn account_for(entries: [Entry], problems: [Problem], blocks: [Block]) -> Bool {
+  (every each in entries {
+    any block in blocks {
+      each.is_from(block) and (not each.is_malformed or has_problem_in(problems, block))
+    }
+  })
+    and every block in blocks {
+      block.is_empty()
+        or has_problem_in(problems, block)
+        or any each in entries { each.is_from(block) }
+    }
+}
+
 pub fn parse(input: [u8]) -> Notebook {
+  claim account_for(result.entries, result.problems, outline.blocks(input))
+  claim every each in result.entries {
+    if each.is_firsthand { each.kind is :source }
+  }
+
   claim are_all_settled(result.entries, result.problems)
   claim are_namesakes_malformed(result.entries)
+  claim every at in 1..result.problems.size {
+    result.problems[at - 1].line <= result.problems[at].line
+  }
 
   var problems = List<Problem>()
-  var entries = outline.blocks(input).filter_map(block => entry.parse(block, edit problems))
+  var entries = read_entries(outline.blocks(input), edit problems)
+  spec blocks = outline.blocks(input)
   positions = index_names(edit entries, edit problems)
+  prove account_for(entries, problems, blocks)
   resolve_references(edit entries, positions, edit problems)
+  prove account_for(entries, problems, blocks)
   check_quotations(edit entries, edit problems)
+  prove account_for(entries, problems, blocks)
   problems.sort_by(problem => problem.line)
   Notebook { entries, problems }
+}
+
+fn read_entries(blocks: [Block], edit problems: List<Problem>) -> List<Entry> {
+  claim account_for(result, problems, blocks)
+  claim every each in result { each.is_unresolved() }
+
+  blocks.filter_map(block => entry.parse(block, edit problems))
 }
 
 spec fn is_index(positions: Map<Text, Size>, entries: [Entry]) -> Bool {
