@@ -8,11 +8,23 @@ import ./words { Word }
 
 pub type Passage {
   text: Text,  // This has no markup.
-  words: List<Word>,
+  pub readonly words: List<Word>,
   vocabulary: Map<Text, Int>,
   // Each word's number in the vocabulary.
   pub readonly numbers: List<Int>,
   pub readonly tags: Tags,
+}
+  claim @tags.word_count == @words.size and is_numbering(@vocabulary, @words, @numbers)
+
+// Whether each word has its key's number, and no two keys share one.
+spec fn is_numbering(vocabulary: Map<Text, Int>, all: [Word], numbers: [Int]) -> Bool {
+  numbers.size == all.size
+    and (every at, word in all { vocabulary.get(word.key) == numbers[at] })
+    and every key, number in vocabulary {
+      every other_key, other_number in vocabulary {
+        if number == other_number { key == other_key }
+      }
+    }
 }
 
 pub fn parse(lines: [Line]) -> Passage {
@@ -32,14 +44,24 @@ pub fn parse(lines: [Line]) -> Passage {
   sentence_of = sentences.around_each(markup.text, all)
   var qualifiers = markup.qualifiers.map(marked => marked.in_words(all, sentence_of))
   qualifiers.sort_by(qualifier => qualifier.words.start)
+  (vocabulary, numbers) = number_words(all)
+  tags = Tags(all.size, qualifiers)
+  Passage { text: markup.text, words: all, vocabulary, numbers, tags }
+}
+
+fn number_words(all: [Word]) -> (Map<Text, Int>, List<Int>) {
+  claim is_numbering(result.0, all, result.1)
+
   var vocabulary = Map<Text, Int>(), numbers = List<Int>()
-  for word in all {
+  for done, word in all {
+    invariant every _, number in vocabulary { number < vocabulary.size }
+    invariant is_numbering(vocabulary, all[..done], numbers)
+
     unused = vocabulary.size
     numbers.push(vocabulary.get_or_insert(word.key, unused))
   }
 
-  tags = Tags(all.size, qualifiers)
-  Passage { text: markup.text, words: all, vocabulary, numbers, tags }
+  (vocabulary, numbers)
 }
 
 // Returns none if the passage doesn't have this word.

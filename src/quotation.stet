@@ -1,5 +1,5 @@
 // Checks a quotation against its source's passage, and finds the words that it leaves out.
-import ./fitting { Run }
+import ./fitting { Run, drops_a_qualifier, is_fit }
 import ./passage { Passage }
 import ./span { Span }
 import ./tags { keeps }
@@ -18,15 +18,43 @@ pub data Omission { statement: Text, qualifiers: List<Text>, missing: List<Text>
 
 pub fn has_words(quotation: Str) -> Bool { words.split(quotation).size > 0 }
 
+// Whether the spans of `fit` are in order, and each has the words of its run of the quotation.
+spec fn fits(passage: Passage, quoted: [List<Text>], fit: [Span]) -> Bool {
+  fit.size == quoted.size
+    and is_in_order(fit)
+    and every at in 0..fit.size { has_keys(passage, fit[at], quoted[at]) }
+}
+
+spec fn has_keys(passage: Passage, span: Span, keys: [Text]) -> Bool {
+  span.end == span.start + keys.size
+    and span.end <= passage.words.size
+    and every at in 0..keys.size { passage.words[span.start + at].key == keys[at] }
+}
+
+// What each finding means, for a quotation that has these runs of words.
+pub spec fn is_true_finding(finding: Finding, quoted: [List<Text>], passage: Passage) -> Bool {
+  match finding {
+    :unchecked => false
+    :absent => every fit: List<Span> { not fits(passage, quoted, fit) }
+    :faithful => (any fit: List<Span> { fits(passage, quoted, fit) }) and every fit: List<Span> {
+      if fits(passage, quoted, fit) { not drops_a_qualifier(passage.tags, fit) }
+    }
+    :flagged(_) | :ambiguous(_) => any fit: List<Span> {
+      fits(passage, quoted, fit) and drops_a_qualifier(passage.tags, fit)
+    }
+  }
+}
+
 pub fn check(quotation: Str, passage: Passage) -> Finding {
   require has_words(quotation)
+  claim is_true_finding(result, words.runs(quotation), passage)
 
-  var runs = List<Run>()
-  for keys in words.runs(quotation) {
-    var numbers = List<Int>()
-    for key in keys { numbers.push(passage.number_of(key) else return :absent) }
-
-    runs.push(Run(numbers))
+  quoted = words.runs(quotation)
+  runs = in_numbers(quoted, passage) else return :absent
+  prove every fit: List<Span> {
+    is_fit(passage.numbers, runs, fit) == fits(passage, quoted, fit)
+  } by {
+    numbers_fit_as_words_do(passage, quoted, runs, fit)
   }
 
   match fitting.judge(passage.numbers, passage.tags, runs) {
@@ -35,6 +63,32 @@ pub fn check(quotation: Str, passage: Passage) -> Finding {
     :always_drops(fit) => :flagged(omissions(passage, fit))
     :sometimes_drops(fit) => :ambiguous(omissions(passage, fit))
   }
+}
+
+spec fn stands_for(run: [Int], keys: [Text], passage: Passage) -> Bool {
+  run.size == keys.size and every at in 0..keys.size { passage.number_of(keys[at]) == run[at] }
+}
+
+// Returns none if the passage lacks one of the words.
+fn in_numbers(quoted: [List<Text>], passage: Passage) -> List<Run>? {
+  claim if result is some(runs) {
+    runs.size == quoted.size
+      and every at in 0..runs.size { stands_for(runs[at], quoted[at], passage) }
+  } else {
+    any keys in quoted {
+      any key in keys { passage.number_of(key) is none }
+    }
+  }
+
+  var runs = List<Run>()
+  for keys in quoted {
+    var numbers = List<Int>()
+    for key in keys { numbers.push(try passage.number_of(key)) }
+
+    runs.push(Run(numbers))
+  }
+
+  runs
 }
 
 spec fn is_in_order(spans: [Span]) -> Bool {
@@ -80,4 +134,22 @@ fn gaps_in(statement: Span, kept: [Span]) -> List<Span> {
 
   if start < statement.end { gaps.push(Span { start, end: statement.end }) }
   gaps
+}
+
+proof fn numbers_fit_as_words_do(passage: Passage, quoted: [List<Text>], runs: [Run], fit: [Span]) {
+  require runs.size == quoted.size
+  require every at in 0..runs.size { stands_for(runs[at], quoted[at], passage) }
+  claim is_fit(passage.numbers, runs, fit) == fits(passage, quoted, fit)
+
+  if fit.size != runs.size { return }
+  prove every at in 0..fit.size {
+    fitting.holds_run(passage.numbers, runs[at], fit[at]) == has_keys(passage, fit[at], quoted[at])
+  } by {
+    run_fits_as_words_do(passage, quoted[at], runs[at], fit[at])
+  }
+}
+
+proof fn run_fits_as_words_do(passage: Passage, keys: [Text], run: [Int], span: Span) {
+  require stands_for(run, keys, passage)
+  claim fitting.holds_run(passage.numbers, run, span) == has_keys(passage, span, keys)
 }
