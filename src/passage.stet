@@ -67,9 +67,17 @@ fn number_words(all: [Word]) -> (Map<Text, Int>, List<Int>) {
 // Returns none if the passage doesn't have this word.
 pub fn Passage.number_of(self, key: Str) -> Int? { @vocabulary.get(key) }
 
+// Whether `shown` is the text from the first of these words to the last.
+pub spec fn Passage.reads(self, range: Span, shown: [u8]) -> Bool {
+  if not range.start < range.end <= @words.size { return false }
+  (start, end) = (@words[range.start].bytes.start, @words[range.end - 1].bytes.end)
+  start <= end <= @text.size and shown == @text.bytes[start..end]
+}
+
 // These words as they're written, with the punctuation between them.
 pub fn Passage.excerpt(self, range: Span) -> Str {
   require not range.is_empty()
+  claim @reads(range, result)
 
   @text[@words[range.start].bytes.start..@words[range.end - 1].bytes.end]
 }

@@ -2,7 +2,7 @@
 import ./fitting { Run, drops_a_qualifier, is_fit }
 import ./passage { Passage }
 import ./span { Span }
-import ./tags { keeps }
+import ./tags { Qualifier, drops, keeps }
 import ./words
 
 pub type Finding =
@@ -31,6 +31,54 @@ spec fn has_keys(passage: Passage, span: Span, keys: [Text]) -> Bool {
     and every at in 0..keys.size { passage.words[span.start + at].key == keys[at] }
 }
 
+// Whether there's an omission for each statement that loses a qualifier, and for no other.
+spec fn shows_all(shown: [Omission], passage: Passage, kept: [Span]) -> Bool {
+  (every qualifier in passage.tags.qualifiers {
+    if drops(kept, qualifier) {
+      any each in shown { each.shows(qualifier.statement, passage, kept) }
+    }
+  })
+    and every each in shown {
+      any qualifier in passage.tags.qualifiers {
+        drops(kept, qualifier) and each.shows(qualifier.statement, passage, kept)
+      }
+    }
+}
+
+spec fn Omission.shows(self, statement: Span, passage: Passage, kept: [Span]) -> Bool {
+  passage.reads(statement, @statement)
+    and (any lost: List<Span> {
+      are_dropped(lost, statement, passage.tags.qualifiers, kept)
+        and are_excerpts(@qualifiers, lost, passage)
+    })
+    and any gaps: List<Span> {
+      are_gaps(gaps, statement, kept) and are_excerpts(@missing, gaps, passage)
+    }
+}
+
+// Whether `lost` has the words of just those qualifiers of the statement that are dropped.
+spec fn are_dropped(lost: [Span], statement: Span, qualifiers: [Qualifier], kept: [Span]) -> Bool {
+  (every each in qualifiers {
+    if each.statement == statement and drops(kept, each) { lost.has(each.words) }
+  })
+    and every span in lost {
+      any each in qualifiers {
+        each.words == span and each.statement == statement and drops(kept, each)
+      }
+    }
+}
+
+// Whether `gaps` has just the words of the statement that aren't kept, once each and in order.
+spec fn are_gaps(gaps: [Span], statement: Span, kept: [Span]) -> Bool {
+  is_in_order(gaps) and every word: Int {
+    gaps.any(gap => gap.has(word)) == (statement.has(word) and not keeps(kept, word))
+  }
+}
+
+spec fn are_excerpts(texts: [Text], spans: [Span], passage: Passage) -> Bool {
+  texts.size == spans.size and every at in 0..spans.size { passage.reads(spans[at], texts[at]) }
+}
+
 // What each finding means, for a quotation that has these runs of words.
 pub spec fn is_true_finding(finding: Finding, quoted: [List<Text>], passage: Passage) -> Bool {
   match finding {
@@ -39,8 +87,10 @@ pub spec fn is_true_finding(finding: Finding, quoted: [List<Text>], passage: Pas
     :faithful => (any fit: List<Span> { fits(passage, quoted, fit) }) and every fit: List<Span> {
       if fits(passage, quoted, fit) { not drops_a_qualifier(passage.tags, fit) }
     }
-    :flagged(_) | :ambiguous(_) => any fit: List<Span> {
-      fits(passage, quoted, fit) and drops_a_qualifier(passage.tags, fit)
+    :flagged(shown) | :ambiguous(shown) => any fit: List<Span> {
+      fits(passage, quoted, fit)
+        and drops_a_qualifier(passage.tags, fit)
+        and shows_all(shown, passage, fit)
     }
   }
 }
@@ -99,25 +149,61 @@ spec fn is_in_order(spans: [Span]) -> Bool {
 
 fn omissions(passage: Passage, kept: [Span]) -> List<Omission> {
   proved require is_in_order(kept)
+  claim shows_all(result, passage, kept)
 
-  var dropped = Map<Span, List<Text>>()
-  for qualifier in passage.tags.dropped_by(kept) {
-    dropped.get_or_insert(qualifier.statement, []).push(passage.excerpt(qualifier.words))
+  dropped_by_statement(passage, kept)
+    .map((statement, lost) => omission(passage, statement, lost, kept))
+}
+
+fn dropped_by_statement(passage: Passage, kept: [Span]) -> Map<Span, List<Span>> {
+  claim every each in passage.tags.qualifiers {
+    if drops(kept, each) { result.has(each.statement) }
   }
 
-  dropped.map((statement, qualifiers) => Omission {
+  claim every statement, lost in result {
+    lost.size > 0 and are_dropped(lost, statement, passage.tags.qualifiers, kept)
+  }
+
+  dropped = passage.tags.dropped_by(kept)
+  var groups = Map<Span, List<Span>>()
+  for done, qualifier in dropped {
+    invariant every each in dropped[..done] {
+      groups.get(each.statement) is some(lost) and lost.has(each.words)
+    }
+
+    invariant every statement, lost in groups {
+      lost.size > 0 and every span in lost {
+        any each in dropped { each.words == span and each.statement == statement }
+      }
+    }
+
+    groups.get_or_insert(qualifier.statement, []).push(qualifier.words)
+  }
+
+  groups
+}
+
+fn omission(passage: Passage, statement: Span, lost: List<Span>, kept: [Span]) -> Omission {
+  proved require is_in_order(kept) and are_dropped(lost, statement, passage.tags.qualifiers, kept)
+  claim result.shows(statement, passage, kept)
+
+  Omission {
     statement: passage.excerpt(statement),
-    qualifiers,
-    missing: gaps_in(statement, kept).map(gap => copy passage.excerpt(gap)),
-  })
+    qualifiers: excerpts(passage, lost),
+    missing: excerpts(passage, gaps_in(statement, kept)),
+  }
+}
+
+fn excerpts(passage: Passage, spans: [Span]) -> List<Text> {
+  claim are_excerpts(result, spans, passage)
+
+  spans.map(each => copy passage.excerpt(each))
 }
 
 // The stretches of `statement` that aren't kept.
 fn gaps_in(statement: Span, kept: [Span]) -> List<Span> {
   proved require is_in_order(kept)
-  claim every word: Int {
-    result.any(gap => gap.has(word)) == (statement.has(word) and not keeps(kept, word))
-  }
+  claim are_gaps(result, statement, kept)
 
   var gaps = List<Span>(), start = statement.start
   for done, each in kept {
