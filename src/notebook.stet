@@ -2,7 +2,8 @@
 import unicode
 import ./entry { Entry, Kind, Reference }
 import ./outline { Block, Problem }
-import ./quotation { Finding }
+import ./quotation { Finding, is_true_finding }
+import ./words
 
 // The problems are in the order of their lines.
 pub data Notebook { entries: List<Entry>, problems: List<Problem> }
@@ -70,6 +71,18 @@ spec fn account_for(entries: [Entry], problems: [Problem], blocks: [Block]) -> B
     }
 }
 
+// Whether a well-formed quote has been compared with the passage of its own source, if that's
+// well-formed and has one. Any other finding comes from that passage too.
+spec fn is_checked(quote: Entry, entries: [Entry]) -> Bool {
+  if quote.kind is not :quote { return quote.finding is :unchecked }
+  at = quote.references.first()?.target else return quote.finding is :unchecked
+  source = entries.get(at) else return quote.finding is :unchecked
+  passage = source.passage else return quote.finding is :unchecked
+  if quote.finding is :unchecked { return quote.is_malformed or source.is_malformed }
+  is_true_finding(quote.finding, words.runs(quote.text), passage)
+    and quote.is_malformed == (quote.finding is :absent)
+}
+
 pub fn parse(input: [u8]) -> Notebook {
   claim account_for(result.entries, result.problems, outline.blocks(input))
   claim every each in result.entries {
@@ -78,6 +91,7 @@ pub fn parse(input: [u8]) -> Notebook {
 
   claim are_all_settled(result.entries, result.problems)
   claim are_namesakes_malformed(result.entries)
+  claim every each in result.entries { is_checked(each, result.entries) }
   claim every at in 1..result.problems.size {
     result.problems[at - 1].line <= result.problems[at].line
   }
@@ -273,9 +287,14 @@ fn resolve(
 
 // A quote whose words aren't in its source's passage is malformed, so that it supports nothing.
 fn check_quotations(edit entries: List<Entry>, edit problems: List<Problem>) {
+  proved require every each in entries { each.finding is :unchecked }
+  claim every each in entries { is_checked(each, entries) }
   claim are_only_judged(old entries, entries, problems) and (old problems).is_prefix_of(problems)
 
   for at in 0..entries.size {
+    invariant every done in 0..at { is_checked(entries[done], entries) }
+    invariant every later in at..entries.size { entries[later].finding is :unchecked }
+
     if entries[at].kind is not :quote or entries[at].is_malformed { continue }
     source = entries[at].references[0].target else continue
     entries[at].finding = finding_for(entries[at], entries[source])
