@@ -4,7 +4,7 @@ import ./outline { Line, Problem, has_number }
 import ./sentences
 import ./span { Span }
 import ./tags { Qualifier, Tags }
-import ./words { Word }
+import ./words { Word, are_in_order }
 
 pub type Passage {
   text: Text,  // This has no markup.
@@ -41,9 +41,7 @@ pub fn parse(lines: [Line]) -> Passage {
 
   markup.check_closed()
   all = words.split(markup.text)
-  sentence_of = sentences.around_each(markup.text, all)
-  var qualifiers = markup.qualifiers.map(marked => marked.in_words(all, sentence_of))
-  qualifiers.sort_by(qualifier => qualifier.words.start)
+  qualifiers = markup.in_words(all)
   (vocabulary, numbers) = number_words(all)
   tags = Tags(all.size, qualifiers)
   Passage { text: markup.text, words: all, vocabulary, numbers, tags }
@@ -192,7 +190,51 @@ fn Markup.check_closed(self) {
   }
 }
 
+// Whether `range` has just the words that have any of these bytes.
+spec fn covers(range: Span, bytes: Span, all: [Word]) -> Bool {
+  range.end <= all.size and every at, word in all {
+    range.has(at) == (word.bytes.start < bytes.end and bytes.start < word.bytes.end)
+  }
+}
+
+// Whether the qualifier has the words in the braces, and governs those in the brackets, or else its
+// sentences.
+spec fn Marked.means(self, qualifier: Qualifier, all: [Word], sentence_of: [Span]) -> Bool {
+  covers(qualifier.words, @bytes, all)
+    and if @statement is some(bytes) {
+      covers(qualifier.statement, bytes, all)
+    } else {
+      sentence_of.get(qualifier.words.start)?.start == qualifier.statement.start
+        and sentence_of.get(qualifier.words.end - 1)?.end == qualifier.statement.end
+    }
+}
+
+fn Markup.in_words(self, all: [Word]) -> List<Qualifier> {
+  proved require are_in_order(all)
+  claim if fails problem { @has_tag_at(problem.line) }
+
+  // No tag is lost, and none is made up.
+  spec around = sentences.around_each(@text, all)
+  claim if succeeds {
+    (every marked in @qualifiers {
+      any found in result { marked.means(found, all, around) }
+    })
+      and every found in result {
+        any marked in @qualifiers { marked.means(found, all, around) }
+      }
+  }
+
+  sentence_of = sentences.around_each(@text, all)
+  var qualifiers = @qualifiers.map(marked => marked.in_words(all, sentence_of))
+  qualifiers.sort_by(qualifier => qualifier.words.start)
+  qualifiers
+}
+
 fn Marked.in_words(self, all: [Word], sentence_of: [Span]) -> Qualifier {
+  proved require are_in_order(all)
+  claim if succeeds { @means(result, all, sentence_of) }
+  claim if fails problem { problem.line == @line }
+
   tagged = words_touching(all, @bytes)
   if @bytes.is_empty() or tagged.is_empty() {
     fail Problem { line: @line, message: "a qualifier has no words" }
@@ -214,6 +256,9 @@ fn Marked.in_words(self, all: [Word], sentence_of: [Span]) -> Qualifier {
 
 // A tag on a part of a word, as in `{un}safe`, covers the whole word.
 fn words_touching(all: [Word], bytes: Span) -> Span {
+  proved require are_in_order(all)
+  claim covers(result, bytes, all)
+
   Span {
     start: all.partition_point(word => word.bytes.end <= bytes.start),
     end: all.partition_point(word => word.bytes.start < bytes.end),

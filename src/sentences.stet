@@ -11,10 +11,40 @@ const abbreviations: List<Text> = [
   "sgt", "sr", "st", "suppl", "univ", "viz", "vol", "vs",
 ]
 
+spec fn agrees_at(found: [Span], at: Int, is_start: Bool) -> Bool {
+  0 < at < found.size
+    and if is_start {
+      found[at - 1].end == at and found[at].start == at
+    } else {
+      found[at - 1] == found[at]
+    }
+}
+
 // For each word, the span of words that its sentence has.
 pub fn around_each(text: Str, all: [Word]) -> List<Span> {
+  claim result.size == all.size
+  claim every at, sentence in result { sentence.has(at) and sentence.end <= all.size }
+
+  // Two neighbors are in different sentences exactly where a new one is taken to start.
+  claim every at in 1..all.size {
+    if starts_sentence(text, all, at) returns is_start { agrees_at(result, at, is_start) }
+  }
+
   var found = List<Span>()
   for end in 1..all.size + 1 {
+    invariant every at in 1..min(end, all.size) {
+      if starts_sentence(text, all, at) returns is_start {
+        if at < found.size {
+          agrees_at(found, at, is_start)
+        } else {
+          is_start == (at == found.size)
+        }
+      }
+    }
+
+    invariant found.size < end
+    invariant found.size == 0 or found[found.size - 1].end == found.size
+
     if end == all.size or starts_sentence(text, all, end) {
       found.grow_to(end, Span { start: found.size, end })
     }

@@ -11,10 +11,25 @@ type Role =
   | accent   // It belongs to the character before it.
   | ignored
 
+// Whether each word has some bytes, which come after those of the words before it.
+pub spec fn are_in_order(words: [Word]) -> Bool {
+  every later in 0..words.size {
+    words[later].bytes.start < words[later].bytes.end
+      and every earlier in 0..later { words[earlier].bytes.end <= words[later].bytes.start }
+  }
+}
+
 pub fn split(text: Str) -> List<Word> {
+  claim are_in_order(result)
+
   chars = text.char_list()
   var spans = List<Span>(), previous = Role.ignored, start = 0
   for at, c in chars {
+    invariant every later in 0..spans.size {
+      spans[later].start < spans[later].end <= start
+        and every earlier in 0..later { spans[earlier].end <= spans[later].start }
+    }
+
     end = start + c.utf8_size()
     role = if is_inner_punctuation(chars, at) { Role.joining } else { role_of(c) }
     match (previous, role) {
@@ -82,11 +97,38 @@ pub fn gap_before(text: Str, words: [Word], at: Size) -> Str {
 
 pub fn has_ellipsis(gap: Str) -> Bool { gap.contains("…") or gap.replace(" ", "").contains("...") }
 
+spec fn word_count(found: [List<Text>]) -> Int { found.sum(run => run.size) }
+
+// Whether one of the runs begins after exactly this many words.
+spec fn has_run_at(found: [List<Text>], at: Int) -> Bool {
+  if found.size == 0 { return false }
+  earlier = found[..found.size - 1]
+  word_count(earlier) == at or has_run_at(earlier, at)
+}
+
 // The keys of a quotation's words, in the runs that its ellipses separate. No run is empty.
 pub fn runs(quotation: Str) -> List<List<Text>> {
+  spec all = split(quotation)
+  claim result.flat_map(run => run) == all.map(word => word.key)
+
+  // A run begins at each ellipsis, and nowhere else.
+  claim every at in 1..all.size {
+    has_run_at(result, at) == has_ellipsis(gap_before(quotation, all, at))
+  }
+
   words = split(quotation)
   var found = List<List<Text>>()
   for at, word in words {
+    invariant found.flat_map(run => run) == words[..at].map(each => each.key)
+    invariant word_count(found) == at and every run in found { run.size > 0 }
+    invariant every other in 1..words.size {
+      if other < at {
+        has_run_at(found, other) == has_ellipsis(gap_before(quotation, words, other))
+      } else {
+        not has_run_at(found, other)
+      }
+    }
+
     if at == 0 or has_ellipsis(gap_before(quotation, words, at)) { found.push([]) }
     found[found.size - 1].push(word.key)
   }
