@@ -19,6 +19,17 @@ fn read_input(file: cli.FileOrDash?) -> List<u8> {
 }
 
 fn main() -> u8 {
+  // Once a notebook is read, the exit code says whether all is well in it, unless output was lost.
+  claim every read_input(_) returned input {
+    if io.with_stdout failed _ {
+      result == 3
+    } else if report.is_all_well(notebook.parse(input)) {
+      result == 0
+    } else {
+      result == 1
+    }
+  }
+
   options = cli.read<Options>("claimcheck") catch e { return cli.report(e) }
   input = read_input(options.notebook) catch e { return io.report(2, "claimcheck: {e}") }
   var is_clean = false

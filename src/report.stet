@@ -4,7 +4,7 @@ import ./entry { Entry }
 import ./notebook { Notebook }
 import ./outline { Problem }
 import ./quotation { Finding, Omission }
-import ./support { Support, Verdict }
+import ./support { Support, Verdict, has_evidence }
 import ./tracing { Outcome, Step, Tracer }
 
 // Deeper steps of a trace show their depth as a number, and aren't indented any further.
@@ -21,13 +21,49 @@ pub data Totals {
 
 pub fn Totals.is_clean(self) -> Bool { @rejected == 0 and @flagged == 0 and @problems == 0 }
 
+spec fn Totals.count_conclusions(self, entries: [Entry], end: Int) -> Bool {
+  @standing
+      == range_list(0, end).count(at => is_conclusion(entries, at) and has_evidence(entries, at))
+    and @rejected == range_list(0, end)
+      .count(at => is_conclusion(entries, at) and not has_evidence(entries, at))
+}
+
+spec fn is_conclusion(entries: [Entry], at: Int) -> Bool { entries.get(at)?.kind == :conclusion }
+
+spec fn Totals.count_quotations(self, entries: [Entry]) -> Bool {
+  @faithful == entries.count(each => finding_of(each) is some(:faithful))
+    and @flagged == entries.count(each => finding_of(each) is some(:flagged(_) | :ambiguous(_)))
+    and @unchecked == entries.count(each => finding_of(each) is some(:unchecked))
+}
+
+spec fn finding_of(entry: Entry) -> Finding? {
+  if entry.kind is :quote and not entry.is_malformed { entry.finding } else { none }
+}
+
+// Whether there's no problem, no flagged quotation, and no conclusion that lacks evidence.
+pub spec fn is_all_well(notebook: Notebook) -> Bool {
+  notebook.problems.size == 0 and every at, entry in notebook.entries {
+    finding_of(entry) is not some(:flagged(_) | :ambiguous(_))
+      and (entry.kind is not :conclusion or has_evidence(notebook.entries, at))
+  }
+}
+
 // Passes the report to `add` a line at a time, since it can be much longer than the notebook.
 pub fn write<E>(take notebook: Notebook, add: fn([u8]) fails E) -> Totals fails E {
+  claim if succeeds { result.is_clean() == is_all_well(old notebook) }
+
   // The notebook may be someone else's, so every line is made safe for a terminal.
   write_sections(notebook, line => add("{printf.replace_control_chars(line)}\n"))
 }
 
 fn write_sections<E>(take notebook: Notebook, print: fn(Str) fails E) -> Totals fails E {
+  spec entries = old notebook.entries
+  claim if succeeds {
+    result.count_conclusions(entries, entries.size)
+      and result.count_quotations(entries)
+      and result.problems == old notebook.problems.size
+  }
+
   var totals = Totals { problems: notebook.problems.size }
   support = Support(take notebook.entries)
   write_conclusions(support, edit totals, print)
@@ -42,8 +78,15 @@ fn write_sections<E>(take notebook: Notebook, print: fn(Str) fails E) -> Totals 
 }
 
 fn write_conclusions<E>(support: Support, edit totals: Totals, print: fn(Str) fails E) fails E {
+  proved require totals.standing == 0 and totals.rejected == 0
+  claim if succeeds {
+    totals.count_conclusions(support.entries, support.entries.size)
+  }
+
   var tracer = Tracer(support.entries)
   for at, entry in support.entries {
+    invariant totals.count_conclusions(support.entries, at)
+
     if entry.kind is not :conclusion { continue }
     verdict = support.verdict(at)
     if verdict is :stands(_) { totals.standing += 1 } else { totals.rejected += 1 }
@@ -119,7 +162,12 @@ table label(outcome: Outcome) -> Str {
 }
 
 fn write_quotations<E>(entries: [Entry], edit totals: Totals, print: fn(Str) fails E) fails E {
-  for quote in entries {
+  proved require totals.count_quotations([])
+  claim if succeeds { totals.count_quotations(entries) }
+
+  for done, quote in entries {
+    invariant totals.count_quotations(entries[..done])
+
     if not is_well_formed_quote(quote) { continue }
     match quote.finding {
       :unchecked => totals.unchecked += 1

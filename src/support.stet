@@ -45,19 +45,23 @@ spec fn mirrors(node: Node, entry: Entry) -> Bool {
 
 // Whether `chain` leads from `start` through well-formed entries that each have a resolved
 // reference to the next.
-spec fn is_chain(entries: [Entry], start: Size, chain: [Size]) -> Bool {
+spec fn is_chain(entries: [Entry], start: Int, chain: [Size]) -> Bool {
   chain.size > 0
     and chain[0] == start
     and (every at in chain { at < entries.size and not entries[at].is_malformed })
     and every step in 1..chain.size { refers_to(entries[chain[step - 1]], chain[step]) }
 }
 
-pub spec fn is_chain_of_evidence(entries: [Entry], start: Size, chain: [Size]) -> Bool {
+pub spec fn is_chain_of_evidence(entries: [Entry], start: Int, chain: [Size]) -> Bool {
   is_chain(entries, start, chain) and entries[chain[chain.size - 1]].is_firsthand
 }
 
+pub spec fn has_evidence(entries: [Entry], start: Int) -> Bool {
+  any chain: List<Size> { is_chain_of_evidence(entries, start, chain) }
+}
+
 // Whether `chain` ends at an entry that it has already passed.
-pub spec fn is_circular_chain(entries: [Entry], start: Size, chain: [Size]) -> Bool {
+pub spec fn is_circular_chain(entries: [Entry], start: Int, chain: [Size]) -> Bool {
   is_chain(entries, start, chain)
     and any at in 0..chain.size - 1 { chain[at] == chain[chain.size - 1] }
 }
