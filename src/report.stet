@@ -4,7 +4,8 @@ import ./entry { Entry }
 import ./notebook { Notebook }
 import ./outline { Problem }
 import ./quotation { Finding, Omission }
-import ./support { Support, Verdict, has_evidence }
+import ./ruling { Ruling, is_true_ruling }
+import ./support { Support, has_evidence }
 import ./tracing { Outcome, Step, Tracer }
 
 // Deeper steps of a trace show their depth as a number, and aren't indented any further.
@@ -56,6 +57,25 @@ pub fn write<E>(take notebook: Notebook, add: fn([u8]) fails E) -> Totals fails 
   write_sections(notebook, line => add("{printf.replace_control_chars(line)}\n"))
 }
 
+spec fn is_ruling_printed(entries: [Entry], at: Int) -> Bool {
+  not is_conclusion(entries, at)
+    or any print_all(lines, _) returned _ { is_true_ruling(lines, entries, at) }
+}
+
+spec fn is_flag_printed(quote: Entry) -> Bool {
+  if finding_of(quote) is some(:flagged(omissions) | :ambiguous(omissions)) {
+    any print_all(lines, _) returned _ { lines == flag_lines(quote, omissions) }
+  } else {
+    true
+  }
+}
+
+spec fn is_problem_printed(problem: Problem) -> Bool {
+  any print_all(lines, _) returned _ {
+    lines.first() == "PROBLEM: line {problem.line}: {problem.message}"
+  }
+}
+
 fn write_sections<E>(take notebook: Notebook, print: fn(Str) fails E) -> Totals fails E {
   spec entries = old notebook.entries
   claim if succeeds {
@@ -64,17 +84,37 @@ fn write_sections<E>(take notebook: Notebook, print: fn(Str) fails E) -> Totals 
       and result.problems == old notebook.problems.size
   }
 
+  // Every verdict, flag and problem is printed, and then the totals.
+  claim if succeeds {
+    (every at in 0..entries.size { is_ruling_printed(entries, at) })
+      and (every quote in entries { is_flag_printed(quote) })
+      and every problem in old notebook.problems { is_problem_printed(problem) }
+  }
+
+  claim if succeeds {
+    last print_all(lines, _) returned _ and lines == result.lines()
+  }
+
   var totals = Totals { problems: notebook.problems.size }
   support = Support(take notebook.entries)
   write_conclusions(support, edit totals, print)
   write_quotations(support.entries, edit totals, print)
   write_problems(notebook.problems, print)
-  print("Conclusions: {totals.standing} standing, {totals.rejected} rejected")
-  print(
-    "Quotations: {totals.faithful} faithful, {totals.flagged} flagged, {totals.unchecked} unchecked"
-  )
-  print("Problems: {totals.problems}")
+  print_all(totals.lines(), print)
   totals
+}
+
+fn Totals.lines(self) -> List<Text> {
+  [
+    "Conclusions: {@standing} standing, {@rejected} rejected",
+    "Quotations: {@faithful} faithful, {@flagged} flagged, {@unchecked} unchecked",
+    "Problems: {@problems}",
+  ]
+}
+
+// A claim can't name the calls of `print`, so the lines that claims are about go through here.
+fn print_all<E>(lines: [Text], print: fn(Str) fails E) fails E {
+  for line in lines { print(line) }
 }
 
 fn write_conclusions<E>(support: Support, edit totals: Totals, print: fn(Str) fails E) fails E {
@@ -83,49 +123,27 @@ fn write_conclusions<E>(support: Support, edit totals: Totals, print: fn(Str) fa
     totals.count_conclusions(support.entries, support.entries.size)
   }
 
+  claim if succeeds {
+    every at in 0..support.entries.size { is_ruling_printed(support.entries, at) }
+  }
+
   var tracer = Tracer(support.entries)
   for at, entry in support.entries {
     invariant totals.count_conclusions(support.entries, at)
+    invariant every done in 0..at { is_ruling_printed(support.entries, done) }
 
     if entry.kind is not :conclusion { continue }
-    verdict = support.verdict(at)
-    if verdict is :stands(_) { totals.standing += 1 } else { totals.rejected += 1 }
-    print("{if verdict is :stands(_) { "STANDS" } else { "REJECTED" }}: {entry.description()}")
-    for line in explanation(support.entries, verdict) { print("  {line}") }
+    ruled = Ruling(support, at)
+    if ruled.stands { totals.standing += 1 } else { totals.rejected += 1 }
+    print_all(ruled.lines, print)
 
-    if verdict is not :malformed and entry.references.size > 0 {
+    if not entry.is_malformed and entry.references.size > 0 {
       print("  Trace:")
       for step in tracer.trace(support.entries, at) { print(trace_line(support.entries, step)) }
     }
 
     print("")
   }
-}
-
-fn explanation(entries: [Entry], verdict: Verdict) -> List<Text> {
-  match verdict {
-    :stands(route) => {
-      var lines: List<Text> = ["It reaches firsthand evidence: {chain(entries, route)}"]
-      if route.any(at => entries[at].is_flagged()) {
-        lines.push("Warning: every way to its evidence goes through a flagged quotation.")
-      }
-
-      lines
-    }
-    :circular(way) => {
-      entrance = way.find(way[way.size - 1]) else panic("a list has its own last item")
-      var lines: List<Text> = ["Its support is circular, and reaches no firsthand evidence."]
-      if entrance > 0 { lines.push("Way in: {chain(entries, way[..entrance + 1])}") }
-      lines.push("Loop: {chain(entries, way[entrance..])}")
-      lines
-    }
-    :unsupported => ["It reaches no firsthand evidence."]
-    :malformed => ["It's malformed. See the problems below."]
-  }
-}
-
-fn chain(entries: [Entry], positions: [Size]) -> Text {
-  positions.map(at => copy entries[at].name).join(" -> ")
 }
 
 fn trace_line(entries: [Entry], step: Step) -> Text {
@@ -164,8 +182,12 @@ table label(outcome: Outcome) -> Str {
 fn write_quotations<E>(entries: [Entry], edit totals: Totals, print: fn(Str) fails E) fails E {
   proved require totals.count_quotations([])
   claim if succeeds { totals.count_quotations(entries) }
+  claim if succeeds {
+    every quote in entries { is_flag_printed(quote) }
+  }
 
   for done, quote in entries {
+    invariant every earlier in entries[..done] { is_flag_printed(earlier) }
     invariant totals.count_quotations(entries[..done])
 
     if not is_well_formed_quote(quote) { continue }
@@ -175,36 +197,55 @@ fn write_quotations<E>(entries: [Entry], edit totals: Totals, print: fn(Str) fai
       :faithful => totals.faithful += 1
       :flagged(omissions) | :ambiguous(omissions) => {
         totals.flagged += 1
-        write_flag(quote, omissions, print)
+        print_all(flag_lines(quote, omissions), print)
       }
     }
   }
 }
 
-fn write_flag<E>(quote: Entry, omissions: [Omission], print: fn(Str) fails E) fails E {
+spec fn shows_omission(lines: [Text], omission: Omission) -> Bool {
+  any at in 0..lines.size - 2 {
+    lines[at] == "    Statement: \"{omission.statement}\""
+      and lines[at + 1] == "      Dropped qualifier: {quoted_list(omission.qualifiers)}"
+      and lines[at + 2] == "      Missing words: {quoted_list(omission.missing)}"
+  }
+}
+
+fn flag_lines(quote: Entry, omissions: [Omission]) -> List<Text> {
+  claim result.size > 0 and result[0].starts_with("FLAGGED: ")
+  claim every omission in omissions { shows_omission(result, omission) }
+
   source = quote.references[0].name
-  if quote.finding is :ambiguous(_) {
-    print("FLAGGED: {quote.description(" [ambiguous]")}")
-    print("  It fits the passage of {source} in several ways, and some of them drop a qualifier.")
-    print("  Quote more words to show which is meant. This is one that does:")
+  var lines: List<Text> = if quote.finding is :ambiguous(_) {
+    [
+      "FLAGGED: {quote.description(" [ambiguous]")}",
+      "  It fits the passage of {source} in several ways, and some of them drop a qualifier.",
+      "  Quote more words to show which is meant. This is one that does:",
+    ]
   } else {
-    print("FLAGGED: {quote.description()}")
-    print("  It drops a qualifier from the passage of {source}.")
+    ["FLAGGED: {quote.description()}", "  It drops a qualifier from the passage of {source}."]
   }
 
   for omission in omissions {
-    print("    Statement: \"{omission.statement}\"")
-    print("      Dropped qualifier: {quoted_list(omission.qualifiers)}")
-    print("      Missing words: {quoted_list(omission.missing)}")
+    lines.push("    Statement: \"{omission.statement}\"")
+    lines.push("      Dropped qualifier: {quoted_list(omission.qualifiers)}")
+    lines.push("      Missing words: {quoted_list(omission.missing)}")
   }
 
-  print("")
+  lines.push("")
+  lines
 }
 
 fn quoted_list(texts: [Text]) -> Text { texts.map(text => "\"{text}\"").join(", ") }
 
 fn write_problems<E>(problems: [Problem], print: fn(Str) fails E) fails E {
-  for problem in problems { print("PROBLEM: line {problem.line}: {problem.message}") }
+  claim if succeeds {
+    every problem in problems { is_problem_printed(problem) }
+  }
+
+  for problem in problems {
+    print_all(["PROBLEM: line {problem.line}: {problem.message}"], print)
+  }
 
   if problems.size > 0 { print("") }
 }
