@@ -13,6 +13,13 @@ data Options {
 
 Options is cli.Cli { notebook as "NOTEBOOK" }
 
+// A report has nothing that could command a terminal, but for the end of each line.
+claim before Stdout.write(bytes) inside report.write {
+  bytes.utf8() is some(text) and every c in text.chars { c == '\n' or not c.is_unsafe_to_print() }
+}
+
+claim never uses Stdout except [io.with_stdout, cli.read, cli.report]
+
 fn read_input(file: cli.FileOrDash?) -> List<u8> {
   reader = io.reader_or_stdin(file?.path())
   reader.read_all()

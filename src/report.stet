@@ -53,8 +53,19 @@ pub spec fn is_all_well(notebook: Notebook) -> Bool {
 pub fn write<E>(take notebook: Notebook, add: fn([u8]) fails E) -> Totals fails E {
   claim if succeeds { result.is_clean() == is_all_well(old notebook) }
 
-  // The notebook may be someone else's, so every line is made safe for a terminal.
-  write_sections(notebook, line => add("{printf.replace_control_chars(line)}\n"))
+  write_sections(notebook, line => add(safe_line(line)))
+}
+
+// The notebook may be someone else's, so every line is made safe for a terminal.
+fn safe_line(line: Str) -> Text {
+  claim every c in result.chars { c == '\n' or not c.is_unsafe_to_print() }
+  claim result == "{line}\n" or any c in line.chars { c.is_unsafe_to_print() }
+
+  safe = printf.replace_control_chars(line)
+  prove every c in safe.chars { not c.is_unsafe_to_print() }
+  ended = "{safe}\n"
+  prove ended.chars.remaining() == safe.chars.remaining() + ['\n']
+  ended
 }
 
 spec fn is_ruling_printed(entries: [Entry], at: Int) -> Bool {
