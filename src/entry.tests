@@ -86,3 +86,20 @@ test "a mistake in a passage's tags makes its source malformed" {
   expect mistakes("source s: S\n passage:\n | It is\n | not} safe")
     == ["4: source s is malformed: a } has no \{ before it"]
 }
+
+test "a second passage can't replace the first, nor a second source a quote's" {
+  expect mistakes("source s: S\n passage: It is \{not} safe\n passage: It is safe")
+    == ["3: source s is malformed: \"passage\" is given twice"]
+  expect mistakes("quote q: Words\n from: s\n from: t")
+    == ["3: quote q is malformed: \"from\" is given twice"]
+}
+
+test "a name may have underscores and vowel signs, and a space before its colon" {
+  name = each("lee_2019", "दवा")
+  expect well_formed("source {name} : S").name == name
+}
+
+test "each field that has no entry is reported" {
+  (entry, problems) = read_one("# source s: S\n firsthand\n\n cites: t")
+  expect entry is none and problems.map(problem => copy problem.cut(':').0) == ["2", "4"]
+}

@@ -32,3 +32,36 @@ test "a line that isn't UTF-8 is marked, and the others are kept" {
   found = blocks(concat(["a", [u8(0xff)], "\nb"]))
   expect found.map(block => block.heading?.first.is_utf8) == [false, true]
 }
+
+table Layout     | start: Str | is_kept: Bool {
+  heading        | ""         | true
+  field          | "\t"       | true
+  bar            | " | "      | true
+  margin_bar     | "|"        | true
+  comment        | "  # "     | false
+  margin_comment | "#"        | false
+}
+
+test "each line is kept once, with its own number, under its own heading" (layouts: List<Layout?>) {
+  var input = "", expected = List<(Line, Int?)>(), heading: Int? = none
+  for at, drawn in layouts {
+    number = at + 1
+    if drawn is some(layout) {
+      input.add("{layout.start}{number}")
+      if layout is :heading { heading = number }
+      if layout is :margin_comment { heading = none }
+      if layout.is_kept { expected.push((Line { number, text: "{number}" }, heading)) }
+    }
+
+    input.add("\n")
+  }
+
+  var found = List<(Line, Int?)>()
+  for block in blocks(input) {
+    lines = (block.heading?.lines() else []) + block.fields.flat_map(item => item.lines())
+    expect lines.size > 0
+    for line in lines { found.push((line, block.heading?.first.number)) }
+  }
+
+  expect found == expected
+}

@@ -46,3 +46,13 @@ test "a mistake in the tags is reported at its line" {
 test "a qualifier that's a sentence by itself needs its statement marked" {
   expect mistake(`It works. {Only in mice}.`).contains("governs no other words")
 }
+
+test "a statement can't begin inside a qualifier" {
+  expect mistake(`a {b [[c} d]]`) == "1: a \{ isn't closed before the next tag or the end"
+}
+
+test "a qualifier that spans lines is reported at its first" {
+  expect mistake("a\n\{,\n} b") == "2: a qualifier has no words"
+}
+
+test "an empty line adds nothing" { expect parse_text("a\n\nb").text == "a b" }

@@ -61,3 +61,8 @@ test "the same qualifier elsewhere in a quotation doesn't excuse it" {
   expect check_against(`It is {not} cheap and {not} safe.`, "It is not cheap and ... safe")
     is :flagged(_)
 }
+
+test "a passage's own ellipsis can be quoted, and an insertion can't" {
+  expect check_against(`It was ... {never} toxic`, "It was ... never toxic") == :faithful
+  expect check_against(study, "It was never [sic] toxic") == :absent
+}

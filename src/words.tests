@@ -38,3 +38,18 @@ test "any text splits into words that are in order" (text: Text) {
     end = word.bytes.end
   }
 }
+
+test "a currency, a degree sign, a fraction or a vowel sign is never ignored" {
+  expect keys("$5 at 37° for ½ day") == "$|5|at|37|°|for|½|day"
+  expect keys("काम कम") == "काम|कम"
+}
+
+test "Japanese and Thai are split into letters too" {
+  expect keys("ないダメยา") == "な|い|ダ|メ|ย|า"
+}
+
+test "punctuation that only happens to come before a number isn't part of it" {
+  expect keys(each("rats--5", "rats.5", "rats,5")) == "rats|5"
+}
+
+test "two periods aren't an ellipsis" { expect sketch_runs("etc.. Then") == "etc then" }
