@@ -18,7 +18,7 @@ spec fn occurs(passage: [Int], run: [Int], start: Int) -> Bool {
   0 <= start and start + run.size <= passage.size and passage[start..start + run.size] == run
 }
 
-pub spec fn holds_run(passage: [Int], run: [Int], span: Span) -> Bool {
+spec fn holds_run(passage: [Int], run: [Int], span: Span) -> Bool {
   span.end == span.start + run.size and occurs(passage, run, span.start)
 }
 

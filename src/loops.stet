@@ -15,7 +15,7 @@ pub type Loops {
   }
 
 // Whether `way` is a walk from `start` that ends at a node which it has already passed.
-pub spec fn is_way_into_loop(nodes: [Node], start: Int, way: [Size]) -> Bool {
+spec fn is_way_into_loop(nodes: [Node], start: Int, way: [Size]) -> Bool {
   is_walk(nodes, start, way) and any at in 0..way.size - 1 { way[at] == way[way.size - 1] }
 }
 

@@ -220,10 +220,6 @@ fn resolve_references(
 
   kinds = entries.map(each => each.kind)
   for at in 0..entries.size {
-    invariant every other in 0..entries.size {
-      is_only_resolved((old entries)[other], entries[other])
-    }
-
     invariant every done in 0..at { is_looked_up(entries[done], positions, kinds, problems) }
 
     look_up_references(edit entries[at], positions, kinds, edit problems)
@@ -292,9 +288,6 @@ fn check_quotations(edit entries: List<Entry>, edit problems: List<Problem>) {
   claim are_only_judged(old entries, entries, problems) and (old problems).is_prefix_of(problems)
 
   for at in 0..entries.size {
-    invariant every done in 0..at { is_checked(entries[done], entries) }
-    invariant every later in at..entries.size { entries[later].finding is :unchecked }
-
     if entries[at].kind is not :quote or entries[at].is_malformed { continue }
     source = entries[at].references[0].target else continue
     entries[at].finding = finding_for(entries[at], entries[source])

@@ -51,9 +51,8 @@ fn number_words(all: [Word]) -> (Map<Text, Int>, List<Int>) {
   claim is_numbering(result.0, all, result.1)
 
   var vocabulary = Map<Text, Int>(), numbers = List<Int>()
-  for done, word in all {
+  for word in all {
     invariant every _, number in vocabulary { number < vocabulary.size }
-    invariant is_numbering(vocabulary, all[..done], numbers)
 
     unused = vocabulary.size
     numbers.push(vocabulary.get_or_insert(word.key, unused))

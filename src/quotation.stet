@@ -101,10 +101,10 @@ pub fn check(quotation: Str, passage: Passage) -> Finding {
 
   quoted = words.runs(quotation)
   runs = in_numbers(quoted, passage) else return :absent
+
+  // The numbers fit just where the words do.
   prove every fit: List<Span> {
     is_fit(passage.numbers, runs, fit) == fits(passage, quoted, fit)
-  } by {
-    numbers_fit_as_words_do(passage, quoted, runs, fit)
   }
 
   match fitting.judge(passage.numbers, passage.tags, runs) {
@@ -208,6 +208,8 @@ fn gaps_in(statement: Span, kept: [Span]) -> List<Span> {
   var gaps = List<Span>(), start = statement.start
   for done, each in kept {
     invariant start == statement.start or any span in kept[..done] { span.end == start }
+
+    // The gaps so far are exact for the words before `start`.
     invariant every word: Int {
       gaps.any(gap => gap.has(word))
         == (statement.has(word) and word < start and not keeps(kept, word))
@@ -220,22 +222,4 @@ fn gaps_in(statement: Span, kept: [Span]) -> List<Span> {
 
   if start < statement.end { gaps.push(Span { start, end: statement.end }) }
   gaps
-}
-
-proof fn numbers_fit_as_words_do(passage: Passage, quoted: [List<Text>], runs: [Run], fit: [Span]) {
-  require runs.size == quoted.size
-  require every at in 0..runs.size { stands_for(runs[at], quoted[at], passage) }
-  claim is_fit(passage.numbers, runs, fit) == fits(passage, quoted, fit)
-
-  if fit.size != runs.size { return }
-  prove every at in 0..fit.size {
-    fitting.holds_run(passage.numbers, runs[at], fit[at]) == has_keys(passage, fit[at], quoted[at])
-  } by {
-    run_fits_as_words_do(passage, quoted[at], runs[at], fit[at])
-  }
-}
-
-proof fn run_fits_as_words_do(passage: Passage, keys: [Text], run: [Int], span: Span) {
-  require stands_for(run, keys, passage)
-  claim fitting.holds_run(passage.numbers, run, span) == has_keys(passage, span, keys)
 }

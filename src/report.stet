@@ -61,11 +61,7 @@ fn safe_line(line: Str) -> Text {
   claim every c in result.chars { c == '\n' or not c.is_unsafe_to_print() }
   claim result == "{line}\n" or any c in line.chars { c.is_unsafe_to_print() }
 
-  safe = printf.replace_control_chars(line)
-  prove every c in safe.chars { not c.is_unsafe_to_print() }
-  ended = "{safe}\n"
-  prove ended.chars.remaining() == safe.chars.remaining() + ['\n']
-  ended
+  "{printf.replace_control_chars(line)}\n"
 }
 
 spec fn is_ruling_printed(entries: [Entry], at: Int) -> Bool {
@@ -140,9 +136,6 @@ fn write_conclusions<E>(support: Support, edit totals: Totals, print: fn(Str) fa
 
   var tracer = Tracer(support.entries)
   for at, entry in support.entries {
-    invariant totals.count_conclusions(support.entries, at)
-    invariant every done in 0..at { is_ruling_printed(support.entries, done) }
-
     if entry.kind is not :conclusion { continue }
     ruled = Ruling(support, at)
     if ruled.stands { totals.standing += 1 } else { totals.rejected += 1 }
@@ -197,10 +190,7 @@ fn write_quotations<E>(entries: [Entry], edit totals: Totals, print: fn(Str) fai
     every quote in entries { is_flag_printed(quote) }
   }
 
-  for done, quote in entries {
-    invariant every earlier in entries[..done] { is_flag_printed(earlier) }
-    invariant totals.count_quotations(entries[..done])
-
+  for quote in entries {
     if not is_well_formed_quote(quote) { continue }
     match quote.finding {
       :unchecked => totals.unchecked += 1

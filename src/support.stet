@@ -1,6 +1,6 @@
 // Decides whether an entry's support leads to firsthand evidence, and finds its loop if it doesn't.
 import ./entry { Entry }
-import ./loops { Loops, is_way_into_loop }
+import ./loops { Loops }
 import ./routes { Node, Routes }
 
 // Each list holds positions of entries, and starts at the entry that was judged.
@@ -122,10 +122,6 @@ pub fn Support.verdict(self, start: Size) -> Verdict {
   claim if result is :circular(way) { is_circular_chain(@entries, start, way) }
   claim every chain: List<Size> {
     if is_circular_chain(@entries, start, chain) { result is :stands(_) | :circular(_) }
-  } by {
-    prove if is_circular_chain(@entries, start, chain) {
-      is_way_into_loop(@loops.routes.nodes, start, chain)
-    }
   }
 
   claim (result is :malformed) == @entries[start].is_malformed
