@@ -26,6 +26,10 @@ fn read_input(file: cli.FileOrDash?) -> List<u8> {
 }
 
 fn main() -> u8 {
+  // Only the command line can keep it from reading a notebook.
+  claim cli.read<Options> failed _ or read_input called
+  claim if read_input failed _ { result == 2 }
+
   // Once a notebook is read, the exit code says whether all is well in it, unless output was lost.
   claim every read_input(_) returned input {
     if io.with_stdout failed _ {
