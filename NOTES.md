@@ -29,7 +29,11 @@
 - `cites` and `rests on` may be repeated. Repeating any other field makes the entry malformed.
 - A `cites` or a `from` that names anything but a source is treated like an unknown reference.
 - Blank lines don't end an entry. A comment at the margin does, so indent one that's inside an entry.
-- A line that isn't UTF-8 makes its entry malformed, and the rest of the notebook is still checked.
+- An indented comment is skipped, so a `|` line after it continues the line above the comment.
+- A line that isn't UTF-8 makes its entry malformed, unless it's a comment. The rest of the notebook
+  is still checked.
+- A field's first bad name is reported, and so are its unknown references. The value of a field that
+  isn't allowed, or is wrongly repeated, isn't read.
 - A source is malformed if its passage's tags don't balance, a qualifier has no words or governs no
   others, or a `[[statement]]` has no qualifier of its own. Its quotations are then unchecked.
 - A tag on a part of a word, as in `{un}safe`, covers the whole word.
@@ -44,6 +48,6 @@
   Its missing words are those of each statement that lost a qualifier.
 - Every quotation is checked, whether or not anything rests on it. Only conclusions get a verdict.
 - A standing conclusion shows its shortest chain, avoiding flagged quotations if it can. A circular
-  one shows its nearest loop.
+  one shows its nearest loop. A tie goes to the reference that's written first.
 - A trace stops at a firsthand source or another conclusion, and at an entry that the report has
   already traced. Past 17 levels, it numbers them and stops indenting.

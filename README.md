@@ -83,21 +83,46 @@ The notebook above gives this. [examples/drug.report.txt](examples/drug.report.t
 
 ## What's proved, and what's tested
 
-These are proved, for every run that doesn't crash:
+The proofs cover every run that doesn't crash, and take Stet's libraries at their word.
 
-- Once the entries are read and their names resolved, a conclusion is judged to stand exactly when a
-  chain of references leads from it to a firsthand source, with no malformed entry or unresolved
-  reference in it. The chain that's found is such a chain.
-- Once a quotation and its passage are split into words and tags, the search passes the quotation only
-  if it fits, and no way that it fits drops a qualifier. It never misses a fit. When it flags one, it
-  gives a real fit that drops a qualifier, and the missing words that are worked out for a statement
-  are exactly those that this fit leaves out.
+**Entries and references**
+- Proved, once the lines are grouped under their headings: each group gives a well-formed entry, or a
+  problem at one of its own lines. Only a source that says `firsthand` is firsthand. Entries that share
+  a name are all malformed. Each reference that's read leads to an entry of that name and of a kind
+  that's allowed there. Or else no well-formed entry is one, and there's a problem at its line.
+- Only tested: numbering and grouping the lines, reading kinds, names, texts and references from them,
+  which other mistakes make an entry malformed, that a good entry is accepted, and a problem's wording.
 
-These are only tested:
+**Conclusions**
+- Proved, of the entries that were read: a conclusion stands exactly when a chain of references leads
+  from it to a firsthand source, with no malformed entry or unresolved reference in it. The chain
+  that's shown is such a chain. It gets the warning exactly when every such chain has a flagged
+  quotation. A rejected conclusion whose support leads into a loop is shown a loop that it leads into.
+- Checked on every call: that last proof rests on a check of each link in the loop, which a library
+  finds. A wrong one would crash the program, and never be shown.
+- Only tested: that the check passes, and that the loop is the nearest and the shortest, on every graph
+  of four nodes. Also that a chain is the shortest, the "Way in" line, and the trace.
 
-- Finding the loop, and telling a quotation that always drops a qualifier from an ambiguous one. Both
-  are compared with models that try every possibility, on small cases.
-- Reading the notation, deciding what's malformed, resolving names, splitting words and sentences, the
-  trace, the warning about flagged quotations, and printing the report, by examples.
-- That damaged notebooks, and ones with 200,000 sources or a book for a passage, get a report with no
-  crash, and that a notebook can't put control characters in its report.
+**Quotations**
+- Proved, once the text is split into words and the tags are found: a well-formed quotation is compared
+  with its own source's passage, if that source is well-formed and has one. It's faithful exactly when
+  it fits and no fit drops a qualifier, flagged exactly when some fit drops one, and malformed if none
+  fits. A flag has the statements, the dropped qualifiers and the missing words of one real fit.
+- Proved of the steps before that: a quotation is divided at the ellipses that are found, and loses no
+  word. Each tag that's found becomes a qualifier of just the words that it touches, which governs
+  those in its brackets, or else its sentence.
+- Only tested: what counts as a word, as the same word, as an ellipsis or as a sentence's end; finding
+  the tags and handing them on; which fit is shown; and whether a flag is `[ambiguous]`.
+
+**The report**
+- Proved: the lines of every verdict, flag and problem are handed over to be printed, and then those
+  of the totals, which count them rightly. The exit code is 0 or 1 as described above, unless the
+  command line ends the run, the notebook can't be read (2) or the report can't be written (3). A
+  report has no control character or direction mark, apart from line ends.
+- Only tested: the wording of the lines, the loop that prints them, their order, and that there are no
+  others. Also that damaged notebooks, and ones with 200,000 sources or a book for a passage, get a
+  report with no crash.
+
+Besides examples, the tests compare the program with models that share none of its code, and try every
+walk or every fit. `src/model.tests` gives the whole report and the exit code of a drawn notebook, and
+`src/drafts.tests` the printed flag of a drawn passage and quotation. Each is tried on thousands.
