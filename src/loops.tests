@@ -1,10 +1,8 @@
-import arrays
-
 const far = 99
 
 // The fewest links from each node to each, by Floyd and Warshall's method. A node is only near
 // itself if it's on a loop.
-fn distances(nodes: [Node; 4]) -> [[Int; 4]; 4] {
+fn distances(nodes: [Node]) -> [[Int; 4]; 4] {
   var found = [[far; 4]; 4]
   for from, node in nodes {
     for to in node.links { found[from][to] = 1 }
@@ -21,7 +19,7 @@ fn distances(nodes: [Node; 4]) -> [[Int; 4]; 4] {
   found
 }
 
-fn expect_nearest_loops(nodes: [Node; 4]) {
+fn expect_nearest_loops(nodes: [Node]) {
   loops = Loops(nodes)
   between = distances(nodes)
   on_loops = [0, 1, 2, 3].filter(at => between[at][at] < far)
@@ -42,7 +40,7 @@ fn expect_nearest_loops(nodes: [Node; 4]) {
 test "every graph of four nodes gives the nearest loop, and the shortest way around it" {
   targets: List<Size> = [0, 1, 2, 3]
   for bits in 0..1 << 16 {
-    expect_nearest_loops(arrays.map([0, 4, 8, 12], shift => Node {
+    expect_nearest_loops([0, 4, 8, 12].map(shift => Node {
       is_goal: false,
       links: targets.filter(to => (bits >> (shift + to)) & 1 == 1),
     }))
