@@ -66,3 +66,16 @@ test "a passage's own ellipsis can be quoted, and an insertion can't" {
   expect check_against(`It was ... {never} toxic`, "It was ... never toxic") == :faithful
   expect check_against(study, "It was never [sic] toxic") == :absent
 }
+
+test "a stop in the middle of a sentence doesn't part a qualifier from its statement" {
+  text = each(
+    `The drug is safe (Lee, J. Clin. Oncol. 2019) {only in mice}.`,
+    `The drug is safe for 10 min. (Table 2), but {only in mice}.`,
+    `The drug is safe with Bacillus sp. PS3 {only in mice}.`,
+    `"The drug is safe!" Lee {falsely} claimed.`,
+    `It is {not} true, as Drs. Lee and Okafor say, that the drug is safe.`,
+    `It is {not} by "Yahoo! Mail" that we heard the drug is safe.`,
+  )
+  expect check_against(text, "the drug is safe ...") is :flagged(_)
+  expect check_against(`「安全だ。」とは{言えない}。`, "安全だ…") is :flagged(_)
+}
