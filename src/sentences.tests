@@ -1,3 +1,5 @@
+import random { Rng }
+
 // The number of words in each sentence.
 fn sizes(text: Str) -> List<Int> {
   var spans = around_each(text, words.split(text))
@@ -30,4 +32,66 @@ test "an abbreviation only excuses its own period" {
   abbreviation = each("Fig", "vs", "cf", "No", "Prof", "etc", "X")
   expect sizes("See {abbreviation}. Then stop") == [4]
   expect sizes("See {abbreviation}{each("!", ").")} Then stop") == [2, 2]
+}
+
+const brackets: List<(Text, Text)> = [("(", ")"), ("[", "]"), ("（", "）")]
+
+const quotation_marks: List<(Text, Text)> = [
+  ("\"", "\""),
+  ("'", "'"),
+  ("“", "”"),
+  ("‘", "’"),
+  ("„", "“"),
+  ("«", "»"),
+  ("「", "」"),
+  ("『", "』"),
+]
+
+fn pick(choices: [Text], edit rng: Rng) -> Text { choices[rng.below(choices.size)] }
+
+fn enclose(text: Str, pairs: [(Text, Text)], edit rng: Rng) -> Text {
+  (open, close) = pairs[rng.below(pairs.size)]
+  "{open}{text}{close}"
+}
+
+// Words that look like several sentences, as a journal's name or a title can.
+fn draw_aside(pairs: [(Text, Text)], edit rng: Rng) -> Text {
+  var text = "Clin"
+  for _ in 0..rng.below(4) {
+    text.add(pick([" ", ". ", "! ", "? ", "。 ", "؟ "], edit rng))
+    text.add(if rng.below(4) == 0 { draw_aside(brackets, edit rng) } else { "Oncol" })
+  }
+
+  enclose(text, pairs, edit rng)
+}
+
+fn draw_sentence(edit rng: Rng) -> Text {
+  var text = "It"
+  if rng.below(4) == 0 { text = enclose("Safe!", quotation_marks, edit rng) + " Lee" }
+  for _ in 0..rng.below(4) {
+    text.add(match rng.below(5) {
+      0 => " {draw_aside(brackets + quotation_marks, edit rng)} Lee"
+      1 => " min. {draw_aside(brackets, edit rng)}{pick([" only", ", Lee", "; Lee"], edit rng)}"
+      2 => " {enclose(pick(["sic!", "Safe?", "Safe。"], edit rng), brackets + quotation_marks, edit rng)} Lee"
+      3 => " {pick(["Drs", "Messrs", "Hon", "Sept", "Tab", "Exp", "sp", "subsp"], edit rng)}. Lee"
+      else => " worked"
+    })
+  }
+
+  if rng.below(5) == 0 {
+    return enclose("{text} well.", brackets + quotation_marks, edit rng)
+  }
+
+  text + pick([".", "!", "?"], edit rng)
+}
+
+// The answer comes from how the passage was put together, and not from a rule about its stops.
+test "a passage is divided into the sentences that it was made of, whatever is inside them" {
+  var rng = random.new(8)
+  for _ in 0..3000 {
+    written = List.filled_by(1 + rng.below(4), _ => draw_sentence(edit rng))
+    var text = written.join(" ")
+    if rng.below(4) == 0 { text = enclose(text, quotation_marks, edit rng) }
+    expect sizes(text) == written.map(sentence => Int(words.split(sentence).size))
+  }
 }
