@@ -40,6 +40,10 @@
 - A sentence ends at `.`, `!` or `?` before a space and a letter that isn't in lower case, except after
   a single letter or a common English abbreviation. The stops of Chinese, Japanese, Hindi and Arabic
   end one too. Where that guess is wrong, `[[…]]` overrides it.
+- No sentence ends inside brackets or quotation marks that open in the middle of one, except in
+  quoted speech that closes it, as in `She said: "I took it. It helped."`
+- Nor does one end at any stop but a period just before a closing mark, as in `"Safe!" Lee said`, or
+  before brackets that a comma, a semicolon or lower case follows, as in `10 min. (Table 2), but`.
 - A hyphen separates words. An apostrophe inside a word, and a number's sign and decimals, are part of
   it. A symbol such as `<` or `%` is a word, and so is each letter of a script that has no spaces.
 - An ellipsis may skip no words at all, so a passage's own ellipsis can be quoted.

@@ -1,14 +1,18 @@
 // Finds the sentences of a passage. Where it's in doubt it doesn't end one, since a sentence that's
 // cut short could hide a dropped qualifier, and one that's too long only costs a needless flag.
 import unicode
+import ./enclosures { Enclosure }
 import ./span { Span }
 import ./words { Word }
 
 const abbreviations: List<Text> = [
-  "al", "approx", "assoc", "ca", "capt", "cf", "ch", "co", "col", "corp", "dept", "dr", "ed", "eds",
-  "eq", "esp", "etc", "excl", "fig", "figs", "gen", "gov", "inc", "incl", "inst", "jr", "lt", "ltd",
-  "mr", "mrs", "ms", "mt", "natl", "no", "ph", "pp", "prof", "ref", "rep", "rev", "sec", "sen",
-  "sgt", "sr", "st", "suppl", "univ", "viz", "vol", "vs",
+  "adm", "al", "approx", "apr", "assoc", "aug", "ave", "blvd", "bros", "ca", "capt", "cf", "ch",
+  "chap", "cmdr", "co", "col", "corp", "cv", "dec", "dept", "dr", "drs", "ed", "eds", "eq", "eqn",
+  "eqs", "esp", "etc", "excl", "exp", "expt", "feb", "fig", "figs", "gen", "gov", "hon", "inc",
+  "incl", "inst", "jan", "jr", "jul", "jun", "lt", "ltd", "maj", "mar", "messrs", "mr", "mrs", "ms",
+  "mt", "natl", "no", "nos", "nov", "oct", "ph", "pp", "pres", "prof", "profs", "ref", "refs",
+  "rep", "resp", "rev", "sec", "sect", "sen", "sep", "sept", "sgt", "sp", "spp", "sr", "ssp", "st",
+  "subsp", "supp", "suppl", "supt", "tab", "univ", "var", "viz", "vol", "vs",
 ]
 
 spec fn agrees_at(found: [Span], at: Int, is_start: Bool) -> Bool {
@@ -26,42 +30,100 @@ pub fn around_each(text: Str, all: [Word]) -> List<Span> {
   claim every at, sentence in result { sentence.has(at) and sentence.end <= all.size }
 
   // Two neighbors are in different sentences exactly where a new one is taken to start.
-  claim every at in 1..all.size {
-    if starts_sentence(text, all, at) returns is_start { agrees_at(result, at, is_start) }
+  claim if find_starts(text, all) returns starts {
+    every at in 1..all.size { agrees_at(result, at, starts[at]) }
   }
 
+  is_start = find_starts(text, all)
   var found = List<Span>()
   for end in 1..all.size + 1 {
     invariant every at in 1..min(end, all.size) {
-      if starts_sentence(text, all, at) returns is_start {
-        if at < found.size {
-          agrees_at(found, at, is_start)
-        } else {
-          is_start == (at == found.size)
-        }
+      if at < found.size {
+        agrees_at(found, at, is_start[at])
+      } else {
+        is_start[at] == (at == found.size)
       }
     }
 
     invariant found.size < end
     invariant found.size == 0 or found[found.size - 1].end == found.size
 
-    if end == all.size or starts_sentence(text, all, end) {
-      found.grow_to(end, Span { start: found.size, end })
-    }
+    if end == all.size or is_start[end] { found.grow_to(end, Span { start: found.size, end }) }
   }
 
   found
 }
 
-fn starts_sentence(text: Str, all: [Word], at: Size) -> Bool {
-  gap = words.gap_before(text, all, at)
-  if gap.char_list().any(c => c is '。' | '！' | '？' | '।') { return true }
-  if words.has_ellipsis(gap) or gap.has(',') or gap.has(';') or not gap.has(' ') { return false }
+// For each word, whether a sentence starts with it.
+fn find_starts(text: Str, all: [Word]) -> List<Bool> {
+  claim result.size == all.size
 
-  initial = text[all[at].bytes.start..all[at].bytes.end].char_list()[0]
+  var is_start = List.filled_by(all.size, at => at == 0 or follows_stop(text, all, at))
+  enclosed = enclosures.find(text, all).filter(each => not each.words.is_empty())
+
+  // Brackets can come after an abbreviation, as in "for 10 min. (Table 2), but".
+  for each in enclosed {
+    if each.is_bracket and each.words.start > 0 and plainly_goes_on(text, all, each.words.end) {
+      is_start[each.words.start] = false
+    }
+  }
+
+  // What opens in the middle of a sentence is a part of it, as "(J. Clin. Oncol. 2019)" is. What
+  // opens with a sentence can have several, since a whole passage may be in quotation marks.
+  var held_until = 0
+  for each in enclosed.sorted_by(each => each.words.start) {
+    if is_start[each.words.start] or is_quoted_speech(text, all, each) { continue }
+    for at in max(each.words.start, held_until)..each.words.end { is_start[at] = false }
+
+    held_until = max(held_until, each.words.end)
+  }
+
+  is_start
+}
+
+// Whether a comma, a semicolon or lower case shows that no sentence starts at this word.
+fn plainly_goes_on(text: Str, all: [Word], at: Size) -> Bool {
+  at < all.size
+    and (has_pause(words.gap_before(text, all, at)) or unicode.is_lower(initial_of(text, all[at])))
+}
+
+// Quotation marks that close with a stop can have several sentences, as after "She said:".
+fn is_quoted_speech(text: Str, all: [Word], enclosure: Enclosure) -> Bool {
+  next = enclosure.words.end
+  if enclosure.is_bracket or plainly_goes_on(text, all, next) { return false }
+  next == all.size or has_stop(words.gap_before(text, all, next))
+}
+
+fn follows_stop(text: Str, all: [Word], at: Size) -> Bool {
+  gap = words.gap_before(text, all, at)
+
+  // The sentence may go on, as in `"It's safe!" Lee claimed`. It wouldn't after a period.
+  if ends_by_closing(gap) and not gap.has('.') { return false }
+  if has_sure_stop(gap) { return true }
+  if words.has_ellipsis(gap) or has_pause(gap) or not gap.has(' ') { return false }
+
+  initial = initial_of(text, all[at])
   if not unicode.is_letter(initial) or unicode.is_lower(initial) { return false }
   if gap.starts_with(".") and is_abbreviation(all[at - 1].key) { return false }
-  gap.has('.') or gap.has('!') or gap.has('?') or gap.contains("؟")
+  has_stop(gap)
+}
+
+// These stops have no other use, and need no space or capital after them.
+fn has_sure_stop(gap: Str) -> Bool { gap.char_list().any(c => c is '。' | '！' | '？' | '।') }
+
+fn has_stop(gap: Str) -> Bool {
+  has_sure_stop(gap) or gap.char_list().any(c => c is '.' | '!' | '?' | '؟')
+}
+
+fn ends_by_closing(gap: Str) -> Bool {
+  last = gap.trim_end().char_list().last() else return false
+  enclosures.can_close(last) and (gap.ends_with(" ") or not enclosures.can_open(last))
+}
+
+fn has_pause(gap: Str) -> Bool { gap.has(',') or gap.has(';') }
+
+fn initial_of(text: Str, word: Word) -> Char {
+  text[word.bytes.start..word.bytes.end].char_list()[0]
 }
 
 // A single letter is taken for an initial, or for the end of "e.g." or "U.S.".

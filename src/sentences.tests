@@ -25,13 +25,33 @@ test "the stops of Chinese, Japanese, Hindi and Arabic end one" {
 }
 
 test "a stop doesn't end one without a space, or before a semicolon" {
-  expect sizes(each("It runs on ASP.NET", "It grew in Salmonella spp.; Listeria too")).size == 1
+  expect sizes(
+    each("It runs on ASP.NET", "It grew in Salmonella spp.; Listeria too", "For 5 min.; Lee too")
+  ).size == 1
 }
 
 test "an abbreviation only excuses its own period" {
   abbreviation = each("Fig", "vs", "cf", "No", "Prof", "etc", "X")
   expect sizes("See {abbreviation}. Then stop") == [4]
   expect sizes("See {abbreviation}{each("!", ").")} Then stop") == [2, 2]
+}
+
+test "a mark that has no partner doesn't join sentences" {
+  expect sizes("It {each("(", "\"", "“", "'", "[")}works. It cured rats. Good") == [2, 3, 1]
+  expect sizes("It is 5\" long. It is 6\" wide. The rats' cage. The dogs' too") == [4, 4, 3, 3]
+}
+
+test "a sentence can start with brackets or quotation marks" {
+  expect sizes("It works. “It is cheap,” he said. (Lee 2019) It sells") == [2, 5, 4]
+  expect sizes("He said “It works.” Then stop") == [4, 2]
+  expect sizes("\"It works. It is cheap.\" (p. 12)") == [2, 5]
+  expect sizes("药物有效。“不安全。”") == [4, 3]
+}
+
+test "quoted speech has sentences of its own, unless the one around it goes on" {
+  expect sizes("She said: “I took it. It helped.”") == [5, 2]
+  expect sizes("She said: “I took it. It helped{each(".”", "”.")} Then stop") == [5, 2, 2]
+  expect sizes("It is in “Clin. Oncol.{each("” only", "”, Lee")} says") == [7]
 }
 
 const brackets: List<(Text, Text)> = [("(", ")"), ("[", "]"), ("（", "）")]
