@@ -282,3 +282,8 @@ test "a damaged notebook still gets a report" {
     expect_safe_report(input)
   }
 }
+
+test "a notebook whose lines end in CR alone is checked like any other" {
+  output = report_on("source s: S\r  cites: s\rconclusion c: C\r  rests on: s\r")
+  expect output.starts_with("REJECTED: conclusion c (line 3): C\n")
+}
