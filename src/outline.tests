@@ -65,3 +65,26 @@ test "each line is kept once, with its own number, under its own heading" (layou
 
   expect found == expected
 }
+
+table Ending | text: Str {
+  lf         | "\n"
+  cr_lf      | "\r\n"
+  cr         | "\r"
+  cr_cr_lf   | "\r\r\n"  // Converting CR LF a second time gives this.
+}
+
+test "how each line ends makes no difference to the blocks, or to the lines' numbers" (
+  lines: List<(Layout?, Ending)>,
+) {
+  var plain = "", mixed = ""
+  for at, (layout, ending) in lines {
+    text = layout.map(drawn => "{drawn.start}{at}") else ""
+
+    // Without a space, a CR and the end of an empty line after it would be just one line end.
+    if text.is_empty() and mixed.ends_with("\r") and ending is not :cr { mixed.add(" ") }
+    mixed.add("{text}{ending.text}")
+    plain.add("{text}\n")
+  }
+
+  expect blocks(mixed) == blocks(plain)
+}
