@@ -28,6 +28,7 @@
   and entries that share a name are all malformed.
 - `cites` and `rests on` may be repeated. Repeating any other field makes the entry malformed.
 - A `cites` or a `from` that names anything but a source is treated like an unknown reference.
+- A line ends at LF, CR LF or CR. Any other kind of break, such as U+2028, counts as a space.
 - Blank lines don't end an entry. A comment at the margin does, so indent one that's inside an entry.
 - An indented comment is skipped, so a `|` line after it continues the line above the comment.
 - A line that isn't UTF-8 makes its entry malformed, unless it's a comment. The rest of the notebook

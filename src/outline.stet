@@ -52,9 +52,22 @@ fn Block.continue_with(edit self, take line: Line) {
   }
 }
 
+// A line ends at LF, along with any CRs just before it, or else at a CR.
+fn split_lines(input: [u8]) -> List<[u8]> {
+  var lines = List<[u8]>()
+  for piece in input.split('\n') {
+    var end = piece.size
+    while end > 0 and piece[end - 1] == '\r' { end -= 1 }
+
+    for line in piece[..end].split('\r') { lines.push(line) }
+  }
+
+  lines
+}
+
 pub fn blocks(input: [u8]) -> List<Block> {
   var found = List<Block>(), block = Block { heading: none }, number = 0
-  for bytes in (input.strip_prefix("\u{feff}") else input).split('\n') {
+  for bytes in split_lines(input.strip_prefix("\u{feff}") else input) {
     number += 1
     written = bytes.utf8_lossy()
     text = unicode.words(written).join(" ")
