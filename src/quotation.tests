@@ -79,3 +79,10 @@ test "a stop in the middle of a sentence doesn't part a qualifier from its state
   expect check_against(text, "the drug is safe ...") is :flagged(_)
   expect check_against(`「安全だ。」とは{言えない}。`, "安全だ…") is :flagged(_)
 }
+
+test "a typeset minus sign or apostrophe is the same as a typed one" {
+  expect check_against("The change was –5 points.", "The change was 5 points") == :absent
+  expect check_against("The change was –5 points.", "The change was -5 points") == :faithful
+  expect check_against("It cured 10%–20% of them.", "It cured 10%-20%") == :faithful
+  expect check_against(`It {canʼt} cure.`, "It can't cure") == :faithful
+}
