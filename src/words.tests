@@ -53,3 +53,28 @@ test "punctuation that only happens to come before a number isn't part of it" {
 }
 
 test "two periods aren't an ellipsis" { expect sketch_runs("etc.. Then") == "etc then" }
+
+table Form   | typed: Str | keys: Str {
+  negative   | "-5"       | "-5"
+  fraction   | "-.5"      | "-.5"
+  range      | "10-20"    | "10|20"
+  percents   | "10%-20%"  | "10|%|20|%"
+  degrees    | "5°-9°"    | "5|°|9|°"
+  bracketed  | "(IL)-6"   | "il|6"
+  numbered   | "café-5"   | "café|5"
+  footnoted  | "café.5"   | "café|5"
+  contracted | "can't"    | "can't"
+  accented   | "café's"   | "café's"
+  possessive | "rats'"    | "rats"
+  quoted     | "'safe'"   | "safe"
+}
+
+test "a word is the same with any dash, apostrophe or way to type an accent" {
+  form = each(Form.all)
+  written = form.typed
+    .replace("-", each("-", "\u{2010}", "\u{2011}", "\u{2012}", "–", "−", "﹣", "－"))
+    .replace("'", each("'", "’", "‘", "ʼ", "´", "`", "′", "＇"))
+    .replace("é", each("é", "e\u{301}"))
+  expect keys(written) == form.keys
+  expect keys("at ({written}), \u{200e}{written} too") == "at|{form.keys}|{form.keys}|too"
+}
