@@ -47,6 +47,8 @@
   before brackets that a comma, a semicolon or lower case follows, as in `10 min. (Table 2), but`.
 - A hyphen separates words. An apostrophe inside a word, and a number's sign and decimals, are part of
   it. A symbol such as `<` or `%` is a word, and so is each letter of a script that has no spaces.
+- A typeset dash or apostrophe, such as `–`, `−` or `ʼ`, matches a typed one. A dash just before a
+  number is its sign, unless it's an em dash, is doubled, or follows a word, `%`, `‰`, `°` or `)`.
 - An ellipsis may skip no words at all, so a passage's own ellipsis can be quoted.
 - An insertion such as `[sic]` in a quotation counts as its words, so the quotation won't fit.
 - A flag shows one fit. That's the first one, with its parts close together, if it drops a qualifier.

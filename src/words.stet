@@ -31,7 +31,7 @@ pub fn split(text: Str) -> List<Word> {
     }
 
     end = start + c.utf8_size()
-    role = if is_inner_punctuation(chars, at) { Role.joining } else { role_of(c) }
+    role = role_at(chars, at)
     match (previous, role) {
       (_, :ignored) | (:ignored, :accent) => {}
       (:joining, :joining) | (_, :accent) => spans[spans.size - 1].end = end
@@ -45,8 +45,24 @@ pub fn split(text: Str) -> List<Word> {
   spans.map(bytes => Word { bytes, key: key_of(text[bytes.start..bytes.end]) })
 }
 
+// The character that a keyboard has for each dash or apostrophe that a typesetter might use.
+table as_typed(c: Char) -> Char {
+  '\u{2010}'..='\u{2013}' or '−' or '﹣' or '－' => '-'
+  '’' or '‘' or 'ʼ' or '´' or '`' or '′' or '＇' => '\''
+  else => c
+}
+
+fn role_at(chars: [Char], at: Size) -> Role {
+  if is_inner_punctuation(chars, at) { return :joining }
+
+  // A minus sign is a symbol, but it's also printed as the hyphen of "10−20".
+  if chars[at] == '−' and chars.get(at + 1) is some(next) and next.is_digit() { return :ignored }
+  role_of(chars[at])
+}
+
 fn role_of(c: Char) -> Role {
   if unicode.is_default_ignorable(c) { return :accent }
+  if as_typed(c) == '\'' { return :ignored }  // Unicode counts one of them as a letter.
   match unicode.category(c) {
     :nonspacing_mark | :spacing_mark | :enclosing_mark => :accent
     :math_symbol | :currency_symbol | :other_symbol => :alone
@@ -64,27 +80,29 @@ fn is_written_without_spaces(c: Char) -> Bool {
 // Punctuation that changes what a word means, so that "can" isn't found in "can't", nor 5 in 2.5,
 // .5 or -5.
 fn is_inner_punctuation(chars: [Char], at: Size) -> Bool {
-  before = chars.get(at - 1) else ' '  // The ends of the text act like spaces.
+  mark = as_typed(chars[at])
+  if mark is not '\'' | ',' | '.' | '-' { return false }
+
+  // The ends of the text act like spaces.
+  before = chars[..at].last_where(c => role_of(c) is not :accent) else ' '
   after = chars.get(at + 1) else ' '
-  match chars[at] {
-    '\'' | '’' => role_of(before) is :joining | :accent and unicode.is_letter(after)
+  match mark {
+    '\'' => role_of(before) is :joining and unicode.is_letter(as_typed(after))
     ',' => before.is_digit() and after.is_digit()
     '.' => after.is_digit() and before != '.' and not unicode.is_letter(before)
-    '-' | '−' => (after.is_digit() or after == '.' and is_inner_punctuation(chars, at + 1))
-      and role_of(before) is not :joining
-      and before != '-'
-    else => false
+    else => (after.is_digit() or after == '.' and is_inner_punctuation(chars, at + 1))
+      and not can_be_hyphenated(before)
+      and before != chars[at]
   }
 }
+
+// Whether a dash after this is a hyphen, as in "3-4", "10%-20%" or "(IL)-6", and not a sign.
+fn can_be_hyphenated(c: Char) -> Bool { role_of(c) is :joining or c is '%' | '‰' | '°' | ')' }
 
 fn key_of(word: Str) -> Text {
   var plain = ""
   for c in word.chars {
-    match c {
-      '’' => plain.push('\'')
-      '−' => plain.push('-')
-      else => if not unicode.is_default_ignorable(c) { plain.push_char(c) }
-    }
+    if not unicode.is_default_ignorable(c) { plain.push_char(as_typed(c)) }
   }
 
   unicode.name_key(plain)

@@ -78,3 +78,8 @@ test "a word is the same with any dash, apostrophe or way to type an accent" {
   expect keys(written) == form.keys
   expect keys("at ({written}), \u{200e}{written} too") == "at|{form.keys}|{form.keys}|too"
 }
+
+test "a minus sign is still a symbol by itself, and a sign after a range's dash" {
+  expect keys("HER2− at 3 − 2") == "her2|-|at|3|-|2"
+  expect keys("−9{each("–", "-")}−5") == "-9|-5"
+}
