@@ -65,6 +65,23 @@ test "a notebook can't send commands to the terminal" {
   expect not output.contains("\u{1b}") and not output.contains("\u{202e}")
 }
 
+test "a line that has a control character is still printed, with just that replaced" {
+  input = """
+    conclusion c: C?
+      rests on: q, lost?
+    quote q: It? is ... safe
+      from: s
+    source s: S?
+      passage: It? is \{not} safe
+    claim a: A
+      rests on: q
+    conclusion d: D?
+      rests on: a
+    """
+  unsafe = each("\u{1b}", "\u{7}", "\u{9b}")
+  expect report_on(input.replace("?", unsafe)) == report_on(input).replace("?", "\u{fffd}")
+}
+
 test "shared support is traced once, and a conclusion only under its own heading" {
   input = """
     conclusion first: First
