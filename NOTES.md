@@ -10,6 +10,21 @@
   only rejects conclusions. A conclusion that has no other way to its evidence says so.
 - **What of a conclusion that reaches neither firsthand evidence nor a loop?** It's rejected as
   unsupported.
+- **May a qualifier's sentence be guessed?** It is, and a wrong guess can hide a flag: given
+  `It is {not} Yahoo! Mail that is safe`, "Mail that is safe" passes. An abbreviation that isn't known,
+  such as `bzw.`, does the same. A sentence end that's missed, as in `toxic.[1] All`, `toxic. 40 mice`
+  or `compound X. It`, costs a needless flag. The alternative is that a qualifier with no `[[…]]`
+  governs its whole passage, which would miss no flag and raise many needless ones.
+- **What does a `|` line after an indented comment continue?** The line above the comment. So if just
+  the first line of a `rests on` is commented out, the names on its `|` lines pass to the `rests on`
+  above, and count as support with no warning. The alternative is to report such a line, which would
+  rule out a comment in the middle of a passage or a list.
+- **Is an entry malformed when a line at the margin cuts it short?** It isn't. The stray lines are
+  reported, but a passage that lost `| {only in mice}` that way is used as it stands, so its quotation
+  is called faithful. The alternative is that a stray line makes the entry above it malformed.
+- **Is a quotation flagged when it cuts a qualifier out of a word?** Given `It did{n't} work`,
+  "It did ... work" is malformed, as not being in the passage, since only whole words can be skipped.
+  The alternative is to flag it, and show the missing letters.
 
 ## Rules that must always hold
 1. A conclusion of mine stands exactly when its support leads to a firsthand source, whatever loops
@@ -30,7 +45,6 @@
 - A `cites` or a `from` that names anything but a source is treated like an unknown reference.
 - A line ends at LF, CR LF or CR. Any other kind of break, such as U+2028, counts as a space.
 - Blank lines don't end an entry. A comment at the margin does, so indent one that's inside an entry.
-- An indented comment is skipped, so a `|` line after it continues the line above the comment.
 - A line that isn't UTF-8 makes its entry malformed, unless it's a comment. The rest of the notebook
   is still checked.
 - A field's first bad name is reported, and so are its unknown references. The value of a field that
@@ -50,6 +64,7 @@
 - A typeset dash or apostrophe, such as `–`, `−` or `ʼ`, matches a typed one. A dash just before a
   number is its sign, unless it's an em dash, is doubled, or follows a word, `%`, `‰`, `°` or `)`.
 - An ellipsis may skip no words at all, so a passage's own ellipsis can be quoted.
+- A quotation has no tags. Braces in one are punctuation, so `{un}safe` there is two words.
 - An insertion such as `[sic]` in a quotation counts as its words, so the quotation won't fit.
 - A flag shows one fit. That's the first one, with its parts close together, if it drops a qualifier.
   Its missing words are those of each statement that lost a qualifier.

@@ -9,7 +9,7 @@ that cuts out a qualifier such as "never" or "only in mice".
 
 With no file, or with `-`, it reads standard input. It exits with 0 if all is well, 1 if it rejects a
 conclusion, flags a quotation or finds a problem, 2 if it can't read the notebook or its options, and
-3 if it can't write the report.
+3 if it can't write the report. A pipe that closes early, as with `| head`, ends it with 141.
 
 ## The notebook
 
@@ -44,6 +44,9 @@ In a passage, `{…}` tags a qualifier, which governs the sentence that it's in.
 or more, put `[[…]]` around the statement, as in `[[It works. {That was only in mice}.]]`. These can
 nest, and a qualifier governs the nearest. A backslash makes a brace, a bracket or a backslash plain
 text. In a quotation, an ellipsis is `...`, `…`, `. . .` or `[...]`.
+
+Where a sentence ends is a guess, and a wrong one can hide a flag. So use `[[…]]` if a statement has a
+stop in it, as after a rare abbreviation or in "Yahoo! Mail".
 
 ## The report
 
@@ -91,7 +94,8 @@ The proofs cover every run that doesn't crash, and take Stet's libraries at thei
   a name are all malformed. Each reference that's read leads to an entry of that name and of a kind
   that's allowed there. Or else no well-formed entry is one, and there's a problem at its line.
 - Only tested: numbering and grouping the lines, reading kinds, names, texts and references from them,
-  which other mistakes make an entry malformed, that a good entry is accepted, and a problem's wording.
+  that a source which says `firsthand` is taken as such, which other mistakes make an entry malformed,
+  that a good entry is accepted, and a problem's wording.
 
 **Conclusions**
 - Proved, of the entries that were read: a conclusion stands exactly when a chain of references leads
@@ -119,9 +123,9 @@ The proofs cover every run that doesn't crash, and take Stet's libraries at thei
   of the totals, which count them rightly. The exit code is 0 or 1 as described above, unless the
   command line ends the run, the notebook can't be read (2) or the report can't be written (3). A
   report has no control character or direction mark, apart from line ends.
-- Only tested: the wording of the lines, the loop that prints them, their order, and that there are no
-  others. Also that damaged notebooks, and ones with 200,000 sources or a book for a passage, get a
-  report with no crash.
+- Only tested: the wording of the lines, the loop that prints them, their order, that there are no
+  others, and that a line with a control character keeps the rest of its text. Also that damaged
+  notebooks, and ones with 200,000 sources or a book for a passage, get a report with no crash.
 
 Besides examples, the tests compare the program with models that share none of its code, and try every
 walk or every fit. `src/model.tests` gives the whole report and the exit code of a drawn notebook, and
