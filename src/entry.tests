@@ -103,3 +103,36 @@ test "each field that has no entry is reported" {
   (entry, problems) = read_one("# source s: S\n firsthand\n\n cites: t")
   expect entry is none and problems.map(problem => copy problem.cut(':').0) == ["2", "4"]
 }
+
+test "a commented-out field is known however it's spelled, in any kind of entry" {
+  title = each("source a", "claim a", "conclusion a")
+  marks = each("  # ", "\t#", "\u{a0}###\t", " # # ")
+  label = each("rests on", "Rests \u{a0}ON", "cites", "CITES", "passage", "Passage")
+  value = each(":", ":b", " \t: b: c,")
+  expect mistakes("{title}: A\n{marks}{label}{value}\n  | d")
+    == ["3: {title} is malformed: this line continues a field that's commented out"]
+}
+
+test "a bar after any other indented comment continues the line above that" {
+  comment = each(
+    "#",
+    "# page 4: cites: x",
+    "# | cites: x",
+    "# rests on",
+    "# rests on x",
+    "# restson: x",
+    "# passages: x",
+    "# old passage: x",
+    "# cites #: x",
+    "# from: x",
+    "# firsthand",
+    "# source x: X",
+  )
+  expect well_formed("claim a: A\n  rests on: b,\n  {comment}\n  | c").references.size == 2
+}
+
+test "neither a commented-out field nor its bars are checked for being UTF-8" {
+  bad = [u8(0xe9)]
+  expect mistakes(concat(["source a: A\n # passage: ", bad, "\n | ", bad, "\n | ", bad]))
+    == ["3: source a is malformed: this line continues a field that's commented out"]
+}

@@ -21,7 +21,7 @@ fn Model.checked_wording(self, sketch: Sketch) -> Wording? {
 }
 
 fn Model.is_miswritten(self, sketch: Sketch) -> Bool {
-  sketch.has_bad_field or @named(sketch.name).size > 1
+  sketch.has_bad_field or sketch.has_leftover or @named(sketch.name).size > 1
 }
 
 fn Model.is_malformed(self, sketch: Sketch) -> Bool {
@@ -189,6 +189,11 @@ fn Model.problems_of(self, sketch: Sketch) -> List<Text> {
 
     reason = "expected \"{labels}\", or \"|\" to continue the line above"
     found.push((sketch.line_of_bad_field(), "is malformed: {reason}"))
+  }
+
+  if sketch.has_leftover {
+    reason = "this line continues a field that's commented out"
+    found.push((sketch.line_of_leftover(), "is malformed: {reason}"))
   }
 
   found.map(((line, what)) => "PROBLEM: line {line}: {sketch.sort.word} {sketch.name} {what}\n")

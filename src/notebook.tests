@@ -1,3 +1,5 @@
+import random
+
 fn Notebook.messages(self) -> List<Text> {
   @problems.map(problem => "{problem.line}: {problem.message}")
 }
@@ -56,4 +58,69 @@ test "the fields of a misspelled or commented heading don't pass to the entry ab
   notebook = parse("source a: A\n{each("sorce b: B", "# source b: B")}\n  firsthand")
   expect notebook.entries.size == 1 and not notebook.entries[0].is_firsthand
   expect notebook.problems.size == 1
+}
+
+// A `stray` line is at the margin, and begins no entry. An `aside` changes nothing.
+type Role = heading | stray | field | commented_out | bar | aside
+
+table Row     | role: Role     | text: Str {
+  source      | :heading       | "source n?: S"
+  assertion   | :heading       | "claim n?: C"
+  quote       | :heading       | "quote n?: Q"
+  misspelled  | :stray         | "sorce n?: S"
+  margin_note | :stray         | "# cites: n1,"
+  firsthand   | :field         | "  firsthand"
+  cites       | :field         | "  cites: n1,"
+  rests_on    | :field         | "  rests on: n1,"
+  passage     | :field         | "  passage: It works"
+  no_cites    | :commented_out | "  # cites: n1,"
+  no_rests_on | :commented_out | "  # rests on: n1,"
+  no_passage  | :commented_out | "  # passage: It works"
+  bar         | :bar           | "    | n?,"
+  margin_bar  | :bar           | "| n1,"
+  empty_bar   | :bar           | "    |"
+  blank       | :aside         | ""
+  note        | :aside         | "  # page ?"
+  no_bar      | :aside         | "    # | n1,"
+}
+
+// The position of the commented-out field that this `|` line is left over from, within an entry.
+fn left_over_from(rows: [Row], at: Size) -> Size? {
+  margin = try rows[..at].last_where(row => row.role is :heading | :stray)
+  owner = try rows[..at].find_last_where(row => row.role is not (:bar | :aside))
+  if rows[at].role is :bar and margin.role is :heading and rows[owner].role is :commented_out {
+    owner
+  } else {
+    none
+  }
+}
+
+test "a notebook reads as if comments and leftover lines were blank, and the latter are reported" {
+  var rng = random.new(11), reported = 0
+  for _ in 0..5000 {
+    rows = List.filled_by(rng.below(14), _ => Row.all[rng.below(Row.all.size)])
+    var input = "", tidy = "", first_leftovers = Map<Size, Int>()
+    for at, row in rows {
+      text = row.text.replace("?", "{at + 1}")
+      owner = left_over_from(rows, at)
+      if owner is some(field) { _ = first_leftovers.get_or_insert(field, at + 1) }
+      input.add("{text}\n")
+      if owner is none and row.role is not (:commented_out | :aside) { tidy.add(text) }
+      tidy.add("\n")
+    }
+
+    var expected = parse(tidy)
+    for _, line in first_leftovers {
+      edit holder = expected.entries.last_where(each => each.line < line) else panic("no heading")
+      holder.is_malformed = true
+      reason = "this line continues a field that's commented out"
+      expected.problems.push(Problem { line, message: "{holder.title()} is malformed: {reason}" })
+      reported += 1
+    }
+
+    expected.problems.sort_by(problem => problem.line)
+    expect (input, parse(input)) == (input, expected)
+  }
+
+  expect reported >= 500
 }

@@ -225,9 +225,11 @@ test "a drawn notebook gets the model's report, to the letter" {
   }
 
   // The drawing has to keep reaching the rarer parts of a report.
-  for part in ["Warning:", "Way in:", "[ambiguous]", "[faithful]", "also used", "wrong reference"] {
-    expect reports.count(report => report.contains(part)) >= 50
-  }
+  rare_parts = [
+    "Warning:", "Way in:", "[ambiguous]", "[faithful]", "also used", "wrong reference",
+    "commented out",
+  ]
+  for part in rare_parts { expect reports.count(report => report.contains(part)) >= 50 }
 }
 
 test "a written passage and quotation get the flag and the missing words of a real fit" {
@@ -274,6 +276,7 @@ const damage: List<Text> = [
   "\n  firsthand\n",
   "\n  from: blog\n",
   "\n  rests on: safe\n",
+  "\n  # passage:\n",
   "\nsource trial: T\n",
   "\nquote q: X ... the\n  from: trial\n",
 ]

@@ -18,7 +18,8 @@ pub table Sort | word: Str    | label: Str {
   conclusion   | "conclusion" | "rests on"
 }
 
-// An entry takes a line for its heading, one for each reference, and one for each other field.
+// An entry takes a line for its heading, one for each reference, and one for each other field. It
+// may end with a commented-out field, and a `|` line that's left over from that.
 pub data Sketch {
   sort: Sort,
   name: Text,
@@ -27,12 +28,16 @@ pub data Sketch {
   has_bad_field: Bool,
   is_firsthand: Bool,
   has_passage: Bool,
+  has_comment: Bool,
+  has_leftover: Bool,
   wording: Wording,
 }
 
 pub fn Sketch.line_of_reference(self, at: Size) -> Int { @line + 1 + at }
 
 pub fn Sketch.line_of_bad_field(self) -> Int { @line + 1 + @references.size }
+
+pub fn Sketch.line_of_leftover(self) -> Int { @line + @lines().size - 1 }
 
 fn Sketch.lines(self) -> List<Text> {
   var lines: List<Text> = ["{@sort.word} {@name}: {@wording.text}"]
@@ -44,6 +49,14 @@ fn Sketch.lines(self) -> List<Text> {
 
   if @is_firsthand { lines.push("  firsthand") }
   if @has_passage { lines.push("  passage: {passage}") }
+  if @has_comment {
+    lines.push(if @has_passage { "  # passage: In" } else { "  # rests on: n1," })
+  }
+
+  if @has_leftover {
+    lines.push(if @has_passage { "    | cats it was safe." } else { "    | n0" })
+  }
+
   lines
 }
 
@@ -67,6 +80,7 @@ pub fn draw(edit rng: Rng) -> List<Sketch> {
   var all = List<Sketch>(), line = 1
   for at, sort in sorts {
     count = if sort is :quote { 1 } else { [0, 1, 1, 2, 2, 3][rng.below(6)] }
+    has_comment = rng.below(8) == 0
     sketch = Sketch {
       sort,
       name: spell(if rng.below(25) == 0 { 0 } else { at }, edit rng),
@@ -75,6 +89,8 @@ pub fn draw(edit rng: Rng) -> List<Sketch> {
       has_bad_field: rng.below(15) == 0,
       is_firsthand: sort is :source and rng.below(5) < 2,
       has_passage: sort is :source and rng.below(4) > 0,
+      has_comment,
+      has_leftover: has_comment and rng.below(4) == 0,
       wording: Wording.all[rng.below(4)],
     }
 
