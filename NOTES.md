@@ -15,10 +15,6 @@
   such as `bzw.`, does the same. A sentence end that's missed, as in `toxic.[1] All`, `toxic. 40 mice`
   or `compound X. It`, costs a needless flag. The alternative is that a qualifier with no `[[…]]`
   governs its whole passage, which would miss no flag and raise many needless ones.
-- **What does a `|` line after an indented comment continue?** The line above the comment. So if just
-  the first line of a `rests on` is commented out, the names on its `|` lines pass to the `rests on`
-  above, and count as support with no warning. The alternative is to report such a line, which would
-  rule out a comment in the middle of a passage or a list.
 - **Is an entry malformed when a line at the margin cuts it short?** It isn't. The stray lines are
   reported, but a passage that lost `| {only in mice}` that way is used as it stands, so its quotation
   is called faithful. The alternative is that a stray line makes the entry above it malformed.
@@ -37,6 +33,8 @@
 5. A quotation is only flagged for a qualifier that it can really have dropped, and I'm shown the
    missing words.
 6. Whatever is in my notebook, I get a report, and it can't send commands to my terminal.
+7. The `|` lines of a commented-out field never count as support or as words of a passage, and I'm
+   told where they begin.
 
 ## Other rules
 - Keywords and names are compared without regard to case. All kinds of entry share one set of names,
@@ -45,8 +43,11 @@
 - A `cites` or a `from` that names anything but a source is treated like an unknown reference.
 - A line ends at LF, CR LF or CR. Any other kind of break, such as U+2028, counts as a space.
 - Blank lines don't end an entry. A comment at the margin does, so indent one that's inside an entry.
-- A line that isn't UTF-8 makes its entry malformed, unless it's a comment. The rest of the notebook
-  is still checked.
+- A comment's leading `#` marks may have spaces between them, so `# # cites: a` is a commented-out field.
+- Each commented-out field that has `|` lines gives one problem. They belong to the nearest one above.
+  Outside any entry, such a comment is like any other, and the lines around it are reported as usual.
+- A line that isn't UTF-8 makes its entry malformed, unless it's a comment or continues a commented-out
+  field. The rest of the notebook is still checked.
 - A field's first bad name is reported, and so are its unknown references. The value of a field that
   isn't allowed, or is wrongly repeated, isn't read.
 - A source is malformed if its passage's tags don't balance, a qualifier has no words or governs no
@@ -68,7 +69,8 @@
 - An insertion such as `[sic]` in a quotation counts as its words, so the quotation won't fit.
 - A flag shows one fit. That's the first one, with its parts close together, if it drops a qualifier.
   Its missing words are those of each statement that lost a qualifier.
-- Every quotation is checked, whether or not anything rests on it. Only conclusions get a verdict.
+- Every quotation is checked, whether or not anything rests on it, unless it's already malformed. Only
+  conclusions get a verdict.
 - A standing conclusion shows its shortest chain, avoiding flagged quotations if it can. A circular
   one shows its nearest loop. A tie goes to the reference that's written first.
 - A trace stops at a firsthand source or another conclusion, and at an entry that the report has

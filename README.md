@@ -40,6 +40,13 @@ letters, digits, `-`, `_` and `.`. Entries can come in any order.
 | `quote` | `from: SOURCE` |
 | `claim`, `conclusion` | `rests on: NAME, …`, which may name entries of any kind |
 
+To withdraw a `rests on`, `cites` or `passage`, comment out its `|` lines too. An indented comment is a
+*commented-out field* if taking away its leading `#` marks would leave one of those three, with its
+colon, in any case or spacing and in any kind of entry. The `|` lines after it, up to the next field or
+the entry's end, aren't read, even past blank lines and other indented comments. They make the entry
+malformed, with a problem at the first of them. The rule goes no further: `|` lines after any other
+indented comment, such as `# page 4` or `# | trial,`, continue the line above the comment.
+
 In a passage, `{…}` tags a qualifier, which governs the sentence that it's in. To make it govern less
 or more, put `[[…]]` around the statement, as in `[[It works. {That was only in mice}.]]`. These can
 nest, and a qualifier governs the nearest. A backslash makes a brace, a bracket or a backslash plain

@@ -60,7 +60,7 @@ pub fn Entry.mark_malformed(edit self, problem: Problem, edit problems: List<Pro
 // Whether its lines are the block's, and it's only firsthand if it's a source that says so.
 pub spec fn Entry.is_from(self, block: Block) -> Bool {
   block.heading?.first.number == @line
-    and (every reference in @references { block.has_line(reference.line) })
+    and (every reference in @references { block.reads_line(reference.line) })
     and if @is_firsthand {
       @kind is :source and any item in block.fields { says_firsthand(item) }
     }
@@ -105,6 +105,11 @@ pub fn parse(block: Block, edit problems: List<Problem>) -> Entry? {
   for item in block.fields {
     check_encoding(item) catch problem { entry.mark_malformed(problem, edit problems) }
     entry.read_field(item, edit seen) catch problem { entry.mark_malformed(problem, edit problems) }
+  }
+
+  for line in block.leftovers {
+    message = "this line continues a field that's commented out"
+    entry.mark_malformed(Problem { line, message }, edit problems)
   }
 
   if entry.kind is :quote and not seen.has(:from) {

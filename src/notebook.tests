@@ -98,7 +98,7 @@ fn left_over_from(rows: [Row], at: Size) -> Size? {
 test "a notebook reads as if comments and leftover lines were blank, and the latter are reported" {
   var rng = random.new(11), reported = 0
   for _ in 0..5000 {
-    rows = List.filled_by(rng.below(14), _ => Row.all[rng.below(Row.all.size)])
+    rows = List.filled_by(rng.below(24), _ => Row.all[rng.below(Row.all.size)])
     var input = "", tidy = "", first_leftovers = Map<Size, Int>()
     for at, row in rows {
       text = row.text.replace("?", "{at + 1}")

@@ -1,4 +1,4 @@
-// Groups a notebook's lines by their layout, without looking at what they say.
+// Groups a notebook's lines by their layout. It only reads a comment, to see if that was a field.
 import unicode
 
 // The text is trimmed, and has single spaces between its words.
@@ -12,7 +12,12 @@ pub data Item { first: Line, rest: List<Line> = [] }
 
 // An item at the margin, and the indented items below it. A block has no heading if its items have
 // nothing above them to belong to.
-pub data Block { heading: Item?, fields: List<Item> = [] }
+pub data Block {
+  heading: Item?,
+  fields: List<Item> = [],
+  // Where each commented-out field's `|` lines begin, if it has any. Their text isn't kept.
+  leftovers: List<Int> = [],
+}
 
 pub spec fn has_number(lines: [Line], number: Int) -> Bool {
   any line in lines { line.number == number }
@@ -22,9 +27,13 @@ pub spec fn Item.has_line(self, number: Int) -> Bool {
   @first.number == number or has_number(@rest, number)
 }
 
-pub spec fn Block.has_line(self, number: Int) -> Bool {
+pub spec fn Block.reads_line(self, number: Int) -> Bool {
   (@heading is some(heading) and heading.has_line(number))
     or any item in @fields { item.has_line(number) }
+}
+
+pub spec fn Block.has_line(self, number: Int) -> Bool {
+  @reads_line(number) or @leftovers.has(number)
 }
 
 pub spec fn Block.is_empty(self) -> Bool { @heading is none and @fields.size == 0 }
@@ -65,8 +74,20 @@ fn split_lines(input: [u8]) -> List<[u8]> {
   lines
 }
 
+const comment_marks = ascii_set("# ")
+
+fn is_commented_out_field(comment: Line) -> Bool {
+  item = Item { first: Line { ..comment, text: comment.text.trim_start_chars(comment_marks) } }
+  (label, value) = item.cut_label()
+  value is not none
+    and ["rests on", "cites", "passage"].any(each => each.equals_no_case_ascii(label))
+}
+
+// What a `|` line would continue. A `leftover` is an earlier `|` line of a commented-out field.
+type Above = item | commented_out_field | leftover
+
 pub fn blocks(input: [u8]) -> List<Block> {
-  var found = List<Block>(), block = Block { heading: none }, number = 0
+  var found = List<Block>(), block = Block { heading: none }, above = Above.item, number = 0
   for bytes in split_lines(input.strip_prefix("\u{feff}") else input) {
     number += 1
     written = bytes.utf8_lossy()
@@ -77,14 +98,25 @@ pub fn blocks(input: [u8]) -> List<Block> {
     is_indented = unicode.split_prefix_where(written, c => c.is_space()).0.size > 0
     is_comment = text.starts_with("#")
     if text.strip_prefix("|") is some(more) {
-      block.continue_with(Line { ..line, text: more.trim() })
+      match above {
+        :item => block.continue_with(Line { ..line, text: more.trim() })
+        :commented_out_field => {
+          block.leftovers.push(number)
+          above = :leftover
+        }
+        :leftover => {}
+      }
     } else if not is_indented {
       // A comment ends the block too. Otherwise commenting out a source's heading would pass its
       // `firsthand` to the source above.
       found.push(block)
       block = Block { heading: if is_comment { none } else { Item { first: line } } }
+      above = :item
     } else if not is_comment {
       block.fields.push(Item { first: line })
+      above = :item
+    } else if block.heading is not none and is_commented_out_field(line) {
+      above = :commented_out_field
     }
   }
 
