@@ -99,10 +99,12 @@ The proofs cover every run that doesn't crash, and take Stet's libraries at thei
 - Proved, once the lines are grouped under their headings: each group gives a well-formed entry, or a
   problem at one of its own lines. Only a source that says `firsthand` is firsthand. Entries that share
   a name are all malformed. Each reference that's read leads to an entry of that name and of a kind
-  that's allowed there. Or else no well-formed entry is one, and there's a problem at its line.
-- Only tested: numbering and grouping the lines, reading kinds, names, texts and references from them,
-  that a source which says `firsthand` is taken as such, which other mistakes make an entry malformed,
-  that a good entry is accepted, and a problem's wording.
+  that's allowed there. Or else no well-formed entry is one, and there's a problem at its line. An entry
+  in which a commented-out field's `|` lines were found is malformed, with a problem where they begin.
+- Only tested: numbering and grouping the lines, which includes finding those `|` lines and leaving
+  them unread. Also reading kinds, names, texts and references from the lines, that a source which says
+  `firsthand` is taken as such, which other mistakes make an entry malformed, that a good entry is
+  accepted, and a problem's wording.
 
 **Conclusions**
 - Proved, of the entries that were read: a conclusion stands exactly when a chain of references leads

@@ -1,6 +1,6 @@
 // Reads one entry of a notebook. Its references are only names until the notebook resolves them.
 import unicode
-import ./outline { Block, Item, Line, Problem, has_number }
+import ./outline { Block, Item, Line, Problem, has_number, has_problem_at }
 import ./passage { Passage }
 import ./quotation { Finding }
 
@@ -81,6 +81,11 @@ pub fn parse(block: Block, edit problems: List<Problem>) -> Entry? {
   claim block.is_empty() or (problems.size == old problems.size) == (result?.is_malformed == false)
   claim every at in (old problems.size)..problems.size { block.has_line(problems[at].line) }
   claim if result is some(entry) { entry.is_from(block) and entry.is_unresolved() }
+
+  // What's left over from a commented-out field is never passed over in silence.
+  claim if result is some(entry) {
+    every line in block.leftovers { entry.is_malformed and has_problem_at(problems, line) }
+  }
 
   heading = block.heading else {
     message = "this line isn't part of any entry (a comment at the margin ends the one above)"

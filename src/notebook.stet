@@ -2,27 +2,25 @@
 part names
 
 import ./entry { Entry }
-import ./outline { Block, Problem }
+import ./outline { Block, Problem, has_problem_at }
 import ./quotation { Finding, is_true_finding }
 import ./words
 
 // The problems are in the order of their lines.
 pub data Notebook { entries: List<Entry>, problems: List<Problem> }
 
-spec fn has_problem_at(problems: [Problem], line: Int) -> Bool {
-  any problem in problems { problem.line == line }
-}
-
 spec fn has_problem_in(problems: [Problem], block: Block) -> Bool {
   any problem in problems { block.has_line(problem.line) }
 }
 
-// Each entry comes from a block, which has a problem if the entry is malformed. So does a block
-// that gives no entry.
+// Each entry comes from a block, which has a problem if the entry is malformed, and at each of its
+// leftovers. A block that gives no entry has a problem too.
 spec fn account_for(entries: [Entry], problems: [Problem], blocks: [Block]) -> Bool {
   (every each in entries {
     any block in blocks {
-      each.is_from(block) and (not each.is_malformed or has_problem_in(problems, block))
+      each.is_from(block)
+        and (not each.is_malformed or has_problem_in(problems, block))
+        and every line in block.leftovers { each.is_malformed and has_problem_at(problems, line) }
     }
   })
     and every block in blocks {

@@ -23,6 +23,10 @@ pub spec fn has_number(lines: [Line], number: Int) -> Bool {
   any line in lines { line.number == number }
 }
 
+pub spec fn has_problem_at(problems: [Problem], line: Int) -> Bool {
+  any problem in problems { problem.line == line }
+}
+
 pub spec fn Item.has_line(self, number: Int) -> Bool {
   @first.number == number or has_number(@rest, number)
 }
