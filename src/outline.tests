@@ -88,3 +88,31 @@ test "how each line ends makes no difference to the blocks, or to the lines' num
 
   expect blocks(mixed) == blocks(plain)
 }
+
+// Joining a file that has only its mark to another leaves two in a row.
+type MarkCount = Int where 0 <= it <= 3
+
+test "byte order marks at the start of any lines make no difference to the blocks" (
+  lines: List<(MarkCount, Layout?, Ending)>,
+) {
+  var plain = "", marked = ""
+  for at, (count, layout, ending) in lines {
+    // The label makes an indented comment a commented-out field. The space keeps a blank line's end
+    // apart from a CR before it.
+    text = layout.map(drawn => "{drawn.start}cites: {at}") else " "
+    plain.add("{text}{ending.text}")
+    marked.add("{"\u{feff}".repeat(count)}{text}{ending.text}")
+  }
+
+  expect blocks(marked) == blocks(plain)
+}
+
+test "a line that has only a byte order mark is blank, and keeps its number" {
+  (before, after) = (each(Ending.all), each(Ending.all))
+  expect sketch("a{before.text}\u{feff}{after.text}  b") == ["1 a < 3 b"]
+}
+
+test "a byte order mark is ignored before a line that isn't UTF-8" {
+  bad = [u8(0xff)]
+  expect blocks(concat(["a\n\u{feff} b", bad])) == blocks(concat(["a\n b", bad]))
+}
