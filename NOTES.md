@@ -35,6 +35,7 @@
 6. Whatever is in my notebook, I get a report, and it can't send commands to my terminal.
 7. The `|` lines of a commented-out field never count as support or as words of a passage, and I'm
    told where they begin.
+8. A byte order mark at the start of a line makes no difference to my report.
 
 ## Other rules
 - Keywords and names are compared without regard to case. All kinds of entry share one set of names,
@@ -42,6 +43,8 @@
 - `cites` and `rests on` may be repeated. Repeating any other field makes the entry malformed.
 - A `cites` or a `from` that names anything but a source is treated like an unknown reference.
 - A line ends at LF, CR LF or CR. Any other kind of break, such as U+2028, counts as a space.
+- Several byte order marks in a row are ignored like one. A line that has nothing else is blank, and
+  keeps its number. A mark anywhere else, even just after a line's indentation, is part of the text.
 - Blank lines don't end an entry. A comment at the margin does, so indent one that's inside an entry.
 - A comment's leading `#` marks may have spaces between them, so `# # cites: a` is a commented-out field.
 - Each commented-out field that has `|` lines gives one problem. They belong to the nearest one above.

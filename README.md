@@ -32,7 +32,8 @@ conclusion, flags a quotation or finds a problem, 2 if it can't read the noteboo
 
 An entry starts at the margin, as `KIND NAME: TEXT`, and its fields are indented below it. A line that
 starts with `|` continues the one above, and one that starts with `#` is a comment. A name has
-letters, digits, `-`, `_` and `.`. Entries can come in any order.
+letters, digits, `-`, `_` and `.`. Entries can come in any order. A byte order mark at the start of a
+line is ignored, so you can join notebooks that begin with one.
 
 | Kind | Fields |
 |-|-|

@@ -65,6 +65,13 @@ fn Block.continue_with(edit self, take line: Line) {
   }
 }
 
+// Joining files can leave a mark at the start of any line, or several if a file had nothing else.
+fn without_byte_order_marks(line: [u8]) -> [u8] {
+  var rest = line
+  while rest.strip_prefix("\u{feff}") is some(after) { rest = after }
+  rest
+}
+
 // A line ends at LF, along with any CRs just before it, or else at a CR.
 fn split_lines(input: [u8]) -> List<[u8]> {
   var lines = List<[u8]>()
@@ -72,7 +79,7 @@ fn split_lines(input: [u8]) -> List<[u8]> {
     var end = piece.size
     while end > 0 and piece[end - 1] == '\r' { end -= 1 }
 
-    for line in piece[..end].split('\r') { lines.push(line) }
+    for line in piece[..end].split('\r') { lines.push(without_byte_order_marks(line)) }
   }
 
   lines
@@ -92,7 +99,7 @@ type Above = item | commented_out_field | leftover
 
 pub fn blocks(input: [u8]) -> List<Block> {
   var found = List<Block>(), block = Block { heading: none }, above = Above.item, number = 0
-  for bytes in split_lines(input.strip_prefix("\u{feff}") else input) {
+  for bytes in split_lines(input) {
     number += 1
     written = bytes.utf8_lossy()
     text = unicode.words(written).join(" ")
