@@ -1,26 +1,7 @@
 # Notes
 
 ## Open questions about the spec
-- **Is a qualifier that's cut off at either end of a quotation flagged, when no ellipsis is written
-  there?** The spec only speaks of an ellipsis. It's flagged, since "the drug works" misleads just as
-  much as "the drug works ..." when the source goes on "only in mice".
-- **How much of a statement must a quotation keep?** One word is enough, and losing one word of the
-  qualifier counts as dropping it. A needless flag costs less than a missed one.
-- **Does a flagged quotation still count as support?** It does, since the spec flags quotations and
-  only rejects conclusions. A conclusion that has no other way to its evidence says so.
-- **What of a conclusion that reaches neither firsthand evidence nor a loop?** It's rejected as
-  unsupported.
-- **May a qualifier's sentence be guessed?** It is, and a wrong guess can hide a flag: given
-  `It is {not} Yahoo! Mail that is safe`, "Mail that is safe" passes. An abbreviation that isn't known,
-  such as `bzw.`, does the same. A sentence end that's missed, as in `toxic.[1] All`, `toxic. 40 mice`
-  or `compound X. It`, costs a needless flag. The alternative is that a qualifier with no `[[…]]`
-  governs its whole passage, which would miss no flag and raise many needless ones.
-- **Is an entry malformed when a line at the margin cuts it short?** It isn't. The stray lines are
-  reported, but a passage that lost `| {only in mice}` that way is used as it stands, so its quotation
-  is called faithful. The alternative is that a stray line makes the entry above it malformed.
-- **Is a quotation flagged when it cuts a qualifier out of a word?** Given `It did{n't} work`,
-  "It did ... work" is malformed, as not being in the passage, since only whole words can be skipped.
-  The alternative is to flag it, and show the missing letters.
+None.
 
 ## Rules that must always hold
 1. A conclusion of mine stands exactly when its support leads to a firsthand source, whatever loops
@@ -46,6 +27,8 @@
 - Several byte order marks in a row are ignored like one. A line that has nothing else is blank, and
   keeps its number. A mark anywhere else, even just after a line's indentation, is part of the text.
 - Blank lines don't end an entry. A comment at the margin does, so indent one that's inside an entry.
+- A stray line at the margin is reported, and doesn't make the entry above it malformed. A passage that
+  it cuts short is used as it stands.
 - A comment's leading `#` marks may have spaces between them, so `# # cites: a` is a commented-out field.
 - Each commented-out field that has `|` lines gives one problem. They belong to the nearest one above.
   Outside any entry, such a comment is like any other, and the lines around it are reported as usual.
@@ -59,6 +42,9 @@
 - A sentence ends at `.`, `!` or `?` before a space and a letter that isn't in lower case, except after
   a single letter or a common English abbreviation. The stops of Chinese, Japanese, Hindi and Arabic
   end one too. Where that guess is wrong, `[[…]]` overrides it.
+- A wrong guess can hide a flag: given `It is {not} Yahoo! Mail that is safe`, "Mail that is safe"
+  passes. An unknown abbreviation, such as `bzw.`, does the same. A sentence end that's missed, as in
+  `toxic.[1] All`, `toxic. 40 mice` or `compound X. It`, costs a needless flag.
 - No sentence ends inside brackets or quotation marks that open in the middle of one, except in
   quoted speech that closes it, as in `She said: "I took it. It helped."`
 - Nor does one end at any stop but a period just before a closing mark, as in `"Safe!" Lee said`, or
@@ -67,6 +53,10 @@
   it. A symbol such as `<` or `%` is a word, and so is each letter of a script that has no spaces.
 - A typeset dash or apostrophe, such as `–`, `−` or `ʼ`, matches a typed one. A dash just before a
   number is its sign, unless it's an em dash, is doubled, or follows a word, `%`, `‰`, `°` or `)`.
+- A qualifier that's cut off at either end of a quotation is dropped, even with no ellipsis there.
+- Keeping one word of a statement counts as keeping it, and losing one word of a qualifier as dropping it.
+- Only whole words can be skipped. Given `It did{n't} work`, "It did ... work" is malformed, as not
+  being in the passage, and isn't flagged.
 - An ellipsis may skip no words at all, so a passage's own ellipsis can be quoted.
 - A quotation has no tags. Braces in one are punctuation, so `{un}safe` there is two words.
 - An insertion such as `[sic]` in a quotation counts as its words, so the quotation won't fit.
@@ -74,6 +64,8 @@
   Its missing words are those of each statement that lost a qualifier.
 - Every quotation is checked, whether or not anything rests on it, unless it's already malformed. Only
   conclusions get a verdict.
+- A flagged quotation still counts as support. A conclusion with no other way to its evidence says so.
+- A conclusion that reaches neither firsthand evidence nor a loop is rejected as unsupported.
 - A standing conclusion shows its shortest chain, avoiding flagged quotations if it can. A circular
   one shows its nearest loop. A tie goes to the reference that's written first.
 - A trace stops at a firsthand source or another conclusion, and at an entry that the report has
