@@ -43,3 +43,11 @@ awk 'BEGIN {
   print "\n  from: chant"
 }' > in
 expect_report 1 '[ambiguous]'
+
+# 100,000 joined notebooks, each with a byte order mark and a half commented out field.
+LC_ALL=C awk 'BEGIN {
+  for (i = 0; i < 100000; i++) {
+    printf "\357\273\277source s%d: S\n  # cites: a,\n    | b,\n    | c\n", i
+  }
+}' > in
+expect_report 1 'line 399999: source s99999 is malformed: this line continues' 'Problems: 100000'
