@@ -4,10 +4,11 @@
 None.
 
 ## Rules that must always hold
-1. A conclusion of mine stands exactly when its support leads to a firsthand source, whatever loops
-   there are on the way.
-2. When a conclusion is rejected and its support goes around in a circle, I'm shown a loop that's
-   really in my notebook.
+1. A conclusion of mine stands exactly when it has evidence, and the argument shown leads every member
+   of its groups to firsthand sources, never by way of itself. A well-formed entry has evidence if it's
+   a firsthand source, or if every name in one of its alternatives has evidence.
+2. When a conclusion is rejected and its support goes around in a circle, by way of well-formed entries
+   that lack evidence, I'm shown such a loop that's really in my notebook.
 3. A malformed entry or an unknown reference never counts as support, and I'm told its line.
 4. A quotation is never passed as faithful if any way that it fits its passage drops a tagged
    qualifier and keeps the statement that it governs.
@@ -17,11 +18,19 @@ None.
 7. The `|` lines of a commented-out field never count as support or as words of a passage, and I'm
    told where they begin.
 8. A byte order mark at the start of a line makes no difference to my report.
+9. A premise that I'm told lacks evidence really does, and is a member of a group that my conclusion
+   leads to.
+10. A notebook with no `+` in a `rests on` gets the same report as it did before there were groups.
 
 ## Other rules
 - Keywords and names are compared without regard to case. All kinds of entry share one set of names,
   and entries that share a name are all malformed.
 - `cites` and `rests on` may be repeated. Repeating any other field makes the entry malformed.
+- A `+` that lacks a name on either side counts as a bad name at its own line, and the names around it
+  are still looked up. So `a +` and then `| + b` is a problem at the first of the two lines.
+- A group crosses a `|` line that has nothing on it, as it does a blank line or an indented comment.
+- A name that's repeated in a group is shown each time, and `a + a` is a group.
+- A member is spelled as in its entry's heading, or as it's written if it's unknown.
 - A `cites` or a `from` that names anything but a source is treated like an unknown reference.
 - A line ends at LF, CR LF or CR. Any other kind of break, such as U+2028, counts as a space.
 - Several byte order marks in a row are ignored like one. A line that has nothing else is blank, and
@@ -65,8 +74,12 @@ None.
 - Every quotation is checked, whether or not anything rests on it, unless it's already malformed. Only
   conclusions get a verdict.
 - A flagged quotation still counts as support. A conclusion with no other way to its evidence says so.
-- A conclusion that reaches neither firsthand evidence nor a loop is rejected as unsupported.
-- A standing conclusion shows its shortest chain, avoiding flagged quotations if it can. A circular
-  one shows its nearest loop. A tie goes to the reference that's written first.
+- A conclusion that lacks evidence, and reaches neither a group nor a loop, is rejected as unsupported.
+- In a standing conclusion's argument, each entry uses the alternative whose longest chain is shortest.
+  That's counted in references, all the way to a firsthand source, and a group adds nothing to it.
+  Flagged quotations are left out first, unless the conclusion is warned.
+- A rejected conclusion shows its shortest chain to a group's member that lacks evidence, and its
+  nearest loop, which needn't be behind that member. A tie goes to what's written first, here as in an
+  argument.
 - A trace stops at a firsthand source or another conclusion, and at an entry that the report has
-  already traced. Past 17 levels, it numbers them and stops indenting.
+  already traced. Past 17 levels, it numbers them and stops indenting. A group's line takes a level.
