@@ -28,7 +28,8 @@ table is_field_of(kind: Kind, field: Field) -> Bool {
 }
 
 // `target` is the position of the entry that's named, if there is one and its kind is allowed here.
-pub data Reference { name: Text, line: Int, target: Size? = none }
+// References that are all needed together are neighbors, with the same number for `alternative`.
+pub data Reference { name: Text, line: Int, alternative: Size, target: Size? = none }
 
 // A malformed entry keeps whatever could be read, so that its other mistakes are reported too.
 pub data Entry {
@@ -46,6 +47,10 @@ pub data Entry {
 pub fn Entry.title(self) -> Text { "{@kind.word} {@name}" }
 
 pub fn Entry.is_flagged(self) -> Bool { @finding is :flagged(_) | :ambiguous(_) }
+
+pub fn Entry.alternatives(self) -> List<[Reference]> {
+  @references.chunks_by(reference => reference.alternative)
+}
 
 pub fn Entry.description(self, labels: Str = "") -> Text {
   heading = "{@title()} (line {@line}){labels}"
@@ -218,7 +223,7 @@ fn Entry.read_references(edit self, lines: [Line]) {
         continue
       }
 
-      @references.push(Reference { name, line: line.number })
+      @references.push(Reference { name, line: line.number, alternative: @references.size })
     }
   }
 

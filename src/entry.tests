@@ -30,9 +30,9 @@ test "a source can be firsthand, and cite others" {
       text: "Mice: a study (2019)",
       is_firsthand: true,
       references: [
-        Reference { name: "a", line: 4 },
-        Reference { name: "b", line: 5 },
-        Reference { name: "c", line: 6 },
+        Reference { name: "a", line: 4, alternative: 0 },
+        Reference { name: "b", line: 5, alternative: 1 },
+        Reference { name: "c", line: 6, alternative: 2 },
       ],
     }
 }

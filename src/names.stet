@@ -182,7 +182,7 @@ spec fn is_only_resolved(was: Entry, now: Entry) -> Bool {
   identical(now, Entry { ..was, references: now.references })
     and now.references.size == was.references.size
     and every at, reference in now.references {
-      reference.name == was.references[at].name and reference.line == was.references[at].line
+      reference == Reference { ..was.references[at], target: reference.target }
     }
 }
 

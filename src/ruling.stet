@@ -1,19 +1,21 @@
 // Words the verdict on one conclusion.
+import ./arguments { Step }
 import ./entry { Entry }
 import ./support {
-  Support, Verdict, has_evidence, has_flag, is_chain_of_evidence, is_circular_chain,
+  Support, Verdict, has_evidence, has_unflagged_evidence, is_argument, is_circular_chain,
 }
 
 const warning = "  Warning: every way to its evidence goes through a flagged quotation."
 
 // Whether the lines say what's true of the conclusion at `start`.
-pub spec fn is_true_ruling(lines: [Text], entries: [Entry], start: Int) -> Bool {
+pub spec fn is_true_ruling(lines: [Text], entries: [Entry], start: Size) -> Bool {
   conclusion = entries.get(start) else return false
   if lines.size < 2 { return false }
   if has_evidence(entries, start) {
+    is_warned = not has_unflagged_evidence(entries, start)
     lines[0] == "STANDS: {conclusion.description()}"
-      and shows_evidence(lines[1], entries, start)
-      and lines.has(warning) == is_every_way_flagged(entries, start)
+      and shows_argument(lines[1..lines.size - Int(is_warned)], entries, start, is_warned)
+      and lines.has(warning) == is_warned
   } else {
     lines[0] == "REJECTED: {conclusion.description()}"
       and if has_loop(entries, start) {
@@ -24,20 +26,13 @@ pub spec fn is_true_ruling(lines: [Text], entries: [Entry], start: Int) -> Bool 
   }
 }
 
-spec fn is_every_way_flagged(entries: [Entry], start: Int) -> Bool {
-  every way: List<Size> {
-    if is_chain_of_evidence(entries, start, way) { has_flag(entries, way) }
-  }
-}
-
 spec fn has_loop(entries: [Entry], start: Int) -> Bool {
   any way: List<Size> { is_circular_chain(entries, start, way) }
 }
 
-spec fn shows_evidence(line: Text, entries: [Entry], start: Int) -> Bool {
-  any way: List<Size> {
-    is_chain_of_evidence(entries, start, way)
-      and line == "  It reaches firsthand evidence: {chain(entries, way)}"
+spec fn shows_argument(lines: [Text], entries: [Entry], start: Size, is_warned: Bool) -> Bool {
+  any steps: List<Step> {
+    is_argument(entries, start, steps, is_warned) and lines == argument_lines(entries, start, steps)
   }
 }
 
@@ -56,16 +51,16 @@ pub fn Ruling.new(support: Support, at: Size) -> Ruling {
   claim is_true_ruling(result.lines, support.entries, at)
 
   verdict = support.verdict(at)
-  stands = verdict is :stands(_)
+  stands = verdict is :stands(..)
   heading = "{if stands { "STANDS" } else { "REJECTED" }}: {support.entries[at].description()}"
-  Ruling { stands, lines: [heading] + explanation(support.entries, verdict) }
+  Ruling { stands, lines: [heading] + explanation(support.entries, at, verdict) }
 }
 
-fn explanation(entries: [Entry], verdict: Verdict) -> List<Text> {
+fn explanation(entries: [Entry], start: Size, verdict: Verdict) -> List<Text> {
   match verdict {
-    :stands(route) => {
-      var lines: List<Text> = ["  It reaches firsthand evidence: {chain(entries, route)}"]
-      if route.any(at => entries[at].is_flagged()) { lines.push(warning) }
+    :stands(steps, is_warned) => {
+      var lines = argument_lines(entries, start, steps)
+      if is_warned { lines.push(warning) }
 
       lines
     }
@@ -82,6 +77,22 @@ fn explanation(entries: [Entry], verdict: Verdict) -> List<Text> {
     :unsupported => ["  It reaches no firsthand evidence."]
     :malformed => ["  It's malformed. See the problems below."]
   }
+}
+
+// A step goes on with the chain before it, if that ends at its entry and not at a group.
+fn argument_lines(entries: [Entry], start: Size, steps: [Step]) -> List<Text> {
+  var lines = List<Text>(), line = "  It reaches firsthand evidence: {entries[start].name}"
+  for at, step in steps {
+    if at > 0 and steps[at - 1].premises != [step.thesis] {
+      lines.push(line)
+      line = "    {entries[step.thesis].name}"
+    }
+
+    line.add(" -> {step.premises.map(premise => copy entries[premise].name).join(" + ")}")
+  }
+
+  lines.push(line)
+  lines
 }
 
 fn chain(entries: [Entry], positions: [Size]) -> Text {

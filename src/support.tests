@@ -2,6 +2,14 @@ import ./notebook
 
 fn first_verdict(input: Str) -> Verdict { Support(notebook.parse(input).entries).verdict(0) }
 
+// The entries that an argument passes, if it has no group.
+fn route_of(start: Size, verdict: Verdict) -> List<Size> {
+  :stands(steps, _) = verdict else panic("it should stand")
+  route = [start] + steps.flat_map(step => copy step.premises)
+  expect steps.map(step => step.thesis) == route[..route.size - 1]
+  route
+}
+
 test "support that only goes around in a circle is rejected, with its loop" {
   expect first_verdict("conclusion c: C\n rests on: c") == :circular([0, 0])
   expect first_verdict(
@@ -20,7 +28,7 @@ test "a circle that also reaches firsthand evidence stands" {
     source lab: Lab
       firsthand
     """
-  expect first_verdict(input) == :stands([0, 1, 2, 3])
+  expect route_of(0, first_verdict(input)) == [0, 1, 2, 3]
 }
 
 test "two ways to the same dead end aren't a loop" {
@@ -86,7 +94,7 @@ test "agrees with trying every walk" (sketches: [Sketch; 4]) {
     if sketches[start].is_broken {
       expect verdict == :malformed
     } else if reaches_evidence(sketches, start, 4) {
-      :stands(route) = verdict else panic("it should stand")
+      route = route_of(start, verdict)
       expect_walk(sketches, start, route)
       expect sketches[route[route.size - 1]].is_firsthand
     } else if can_walk(sketches, start, 4) {  // Among four entries, such a walk repeats one.
