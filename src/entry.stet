@@ -12,12 +12,12 @@ pub table Kind | word: Str    | link: Str {
   conclusion   | "conclusion" | "rests on"
 }
 
-table Field | label: Str  | can_repeat: Bool {
-  firsthand | "firsthand" | false
-  cites     | "cites"     | true
-  passage   | "passage"   | false
-  from      | "from"      | false
-  rests_on  | "rests on"  | true
+table Field | label: Str  | can_repeat: Bool | takes_groups: Bool {
+  firsthand | "firsthand" | false            | false
+  cites     | "cites"     | true             | false
+  passage   | "passage"   | false            | false
+  from      | "from"      | false            | false
+  rests_on  | "rests on"  | true             | true
 }
 
 table is_field_of(kind: Kind, field: Field) -> Bool {
@@ -179,9 +179,9 @@ fn Entry.read_field(edit self, item: Item, edit seen: List<Field>) {
 
       @is_firsthand = true
     }
-    :cites | :rests_on => @read_references(required_value(item, field))
+    :cites | :rests_on => @read_references(required_value(item, field), field)
     :from => {
-      @read_references(required_value(item, field))
+      @read_references(required_value(item, field), field)
       if @references.size > 1 {
         fail Problem { line, message: "a quote is from just one source" }
       }
@@ -204,26 +204,68 @@ fn required_value(item: Item, field: Field) -> List<Line> {
 }
 
 const separators = ascii_set(", ")
+const comma = ascii_set(",")
+const comma_or_plus = ascii_set(",+")
 
-// Fails with the first bad name, but only after reading the others, since they may be unknown.
-fn Entry.read_references(edit self, lines: [Line]) {
+type Symbol = name(Str) | comma | plus
+
+data Token { symbol: Symbol, line: Int }
+
+// A line end gives no token, since two names in a row are alternatives anyway. In a field that
+// takes no groups, a `+` is left as a part of a name.
+fn tokens_of(lines: [Line], field: Field) -> List<Token> {
+  claim every token in result { has_number(lines, token.line) }
+
+  var tokens = List<Token>()
+  for line in lines {
+    var rest: Str = line.text
+    loop {
+      end = rest.find_in(if field.takes_groups { comma_or_plus } else { comma }) else rest.size
+      name = rest[..end].trim()
+      if not name.is_empty() {
+        tokens.push(Token { symbol: :name(name), line: line.number })
+      }
+
+      if end == rest.size { break }
+      tokens.push(Token {
+        symbol: if rest[end] == '+' { :plus } else { :comma },
+        line: line.number,
+      })
+
+      rest = rest[end + 1..]
+    }
+  }
+
+  tokens
+}
+
+// Fails with the first bad name or `+`, but only after reading the other names, since they may be
+// unknown.
+fn Entry.read_references(edit self, lines: [Line], field: Field) {
   claim if fails problem { has_number(lines, problem.line) }
   claim every reference in @references {
     (old @references).has(reference)
       or (has_number(lines, reference.line) and reference.target is none)
   }
 
-  var mistakes = List<Problem>()
-  for line in lines {
-    for written in line.text.split(',') {
-      name = written.trim()
-      if name.is_empty() { continue }
-      check_name(name, line.number) catch problem {
-        mistakes.push(problem)
-        continue
+  tokens = tokens_of(lines, field)
+  var mistakes = List<Problem>(), alternative = @references.size
+  for at, token in tokens {
+    before = tokens.get(at - 1)?.symbol
+    match token.symbol {
+      :comma => {}
+      :plus => if before is not some(:name(_)) or tokens.get(at + 1)?.symbol is not some(:name(_)) {
+        mistakes.push(Problem { line: token.line, message: "a \"+\" needs a name on each side" })
       }
+      :name(name) => {
+        if before is not some(:plus) { alternative = @references.size }
+        check_name(name, token.line) catch problem {
+          mistakes.push(problem)
+          continue
+        }
 
-      @references.push(Reference { name, line: line.number, alternative: @references.size })
+        @references.push(Reference { name, line: token.line, alternative })
+      }
     }
   }
 

@@ -136,3 +136,52 @@ test "neither a commented-out field nor its bars are checked for being UTF-8" {
   expect mistakes(concat(["source a: A\n # passage: ", bad, "\n | ", bad, "\n | ", bad]))
     == ["3: source a is malformed: this line continues a field that's commented out"]
 }
+
+fn groups_in(value: Str) -> List<Text> {
+  entry = well_formed("claim a: A\n rests on: {value}")
+  entry.alternatives().map(members => members.map(member => copy member.name).join(" "))
+}
+
+test "a plus joins names into a group, with or without spaces, and across a line end" {
+  plus = each("+", " + ", " +\n | ", "\n | + ", "+\n\n # note\n |", "+\n |\n |", "\n |\n |+")
+  expect groups_in("b{plus}c{plus}d, e") == ["b c d", "e"]
+}
+
+test "a comma, a line end or a repeated field separates alternatives" {
+  gap = each(",", " ,, ", "\n | ", ",\n | ", "\n rests on: ")
+  expect groups_in("b + c{gap}d + d{gap}e") == ["b c", "d d", "e"]
+}
+
+test "a plus without a name on each side is a mistake at its own line" {
+  (value, line) = each(
+    ("+", 2),
+    ("+ b", 2),
+    ("b +", 2),
+    ("b ++ c", 2),
+    ("b +, c", 2),
+    ("b, + c", 2),
+    ("b +\n | , c", 2),
+    ("b +\n | + c", 2),
+    ("b +\n rests on: c", 2),
+    ("b\n rests on: + c", 3),
+    ("b,\n | + c", 3),
+    ("\n | + c", 3),
+    ("b\n | +", 3),
+  )
+  expect mistakes("claim a: A\n rests on: {value}")
+    == ["{line}: claim a is malformed: a \"+\" needs a name on each side"]
+}
+
+test "a field's first mistake is reported, whether that's a plus or a name" {
+  (value, word) = each(("+ b c", "a \"+\""), ("b c +", "\"b c\""), ("d + b c", "\"b c\""))
+  found = mistakes("claim a: A\n rests on: {value}")
+  expect found.size == 1 and found[0].starts_with("2: claim a is malformed: {word}")
+}
+
+test "a source or a quote takes no groups" {
+  (title, label) = each(("source a", "cites"), ("quote a", "from"))
+  name = each("b + c", "b+", "+")
+  reason = "isn't a name, which has only letters, digits, \"-\", \"_\" and \".\""
+  expect mistakes("{title}: A\n {label}: {name}")
+    == ["2: {title} is malformed: \"{name}\" {reason}"]
+}

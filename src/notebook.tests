@@ -46,6 +46,14 @@ test "a bad name doesn't hide the unknown references after it" {
   expect notebook.messages()[1] == "3: claim a has an unknown reference: no entry is named lost"
 }
 
+test "a bad plus doesn't hide the unknown references beside it" {
+  expect parse("claim a: A\n rests on: lost + +\n | gone").messages() == [
+    "2: claim a is malformed: a \"+\" needs a name on each side",
+    "2: claim a has an unknown reference: no entry is named lost",
+    "3: claim a has an unknown reference: no entry is named gone",
+  ]
+}
+
 test "a line that isn't UTF-8 doesn't hide the unknown references on its field's other lines" {
   notebook = parse(concat(["claim a: A\n rests on: lost,\n | caf", [u8(0xe9)]]))
   expect notebook.messages().first_items(2) == [
