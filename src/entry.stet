@@ -44,6 +44,11 @@ pub data Entry {
   is_malformed: Bool = false,
 }
 
+// The name as its entry spells it, if it has an entry.
+pub fn Reference.shown_name(self, entries: [Entry]) -> Text {
+  if @target is some(at) { entries[at].name } else { @name }
+}
+
 pub fn Entry.title(self) -> Text { "{@kind.word} {@name}" }
 
 pub fn Entry.is_flagged(self) -> Bool { @finding is :flagged(_) | :ambiguous(_) }

@@ -2,7 +2,8 @@
 import ./arguments { Step }
 import ./entry { Entry }
 import ./support {
-  Support, Verdict, has_evidence, has_unflagged_evidence, is_argument, is_circular_chain,
+  Gap, Support, Verdict, has_evidence, has_unflagged_evidence, is_argument, is_chain_to_group,
+  is_circular_chain, is_gap,
 }
 
 const warning = "  Warning: every way to its evidence goes through a flagged quotation."
@@ -18,12 +19,18 @@ pub spec fn is_true_ruling(lines: [Text], entries: [Entry], start: Size) -> Bool
       and lines.has(warning) == is_warned
   } else {
     lines[0] == "REJECTED: {conclusion.description()}"
+      and (not reaches_group(entries, start) or shows_gap(lines[1], entries, start))
+      and (reaches_group(entries, start) or not lines[1].starts_with("  It needs"))
       and if has_loop(entries, start) {
         shows_loop(lines[lines.size - 1], entries, start)
       } else {
         lines.size == 2 and not lines[1].starts_with("  Loop")
       }
   }
+}
+
+spec fn reaches_group(entries: [Entry], start: Int) -> Bool {
+  any way: List<Size> { is_chain_to_group(entries, start, way) }
 }
 
 spec fn has_loop(entries: [Entry], start: Int) -> Bool {
@@ -33,6 +40,12 @@ spec fn has_loop(entries: [Entry], start: Int) -> Bool {
 spec fn shows_argument(lines: [Text], entries: [Entry], start: Size, is_warned: Bool) -> Bool {
   any steps: List<Step> {
     is_argument(entries, start, steps, is_warned) and lines == argument_lines(entries, start, steps)
+  }
+}
+
+spec fn shows_gap(line: Text, entries: [Entry], start: Int) -> Bool {
+  any gap: Gap {
+    is_gap(entries, start, gap) and line == gap_line(entries, gap)
   }
 }
 
@@ -64,19 +77,30 @@ fn explanation(entries: [Entry], start: Size, verdict: Verdict) -> List<Text> {
 
       lines
     }
+    :lacks_premise(gap, none) => [gap_line(entries, gap)]
+    :lacks_premise(gap, some(way)) => with_loop(gap_line(entries, gap), entries, way)
     :circular(way) => {
-      entrance = way.find(way[way.size - 1]) else panic("a list has its own last item")
-      var lines: List<Text> = ["  Its support is circular, and reaches no firsthand evidence."]
-      if entrance > 0 {
-        lines.push("  Way in: {chain(entries, way[..entrance + 1])}")
-      }
-
-      lines.push("  Loop: {chain(entries, way[entrance..])}")
-      lines
+      with_loop("  Its support is circular, and reaches no firsthand evidence.", entries, way)
     }
     :unsupported => ["  It reaches no firsthand evidence."]
     :malformed => ["  It's malformed. See the problems below."]
   }
+}
+
+fn gap_line(entries: [Entry], gap: Gap) -> Text {
+  premise = gap.premise.shown_name(entries)
+  "  It needs a premise that lacks evidence: {chain(entries, gap.way)} -> {premise}"
+}
+
+fn with_loop(take reason: Text, entries: [Entry], way: [Size]) -> List<Text> {
+  entrance = way.find(way[way.size - 1]) else panic("a list has its own last item")
+  var lines: List<Text> = [reason]
+  if entrance > 0 {
+    lines.push("  Way in: {chain(entries, way[..entrance + 1])}")
+  }
+
+  lines.push("  Loop: {chain(entries, way[entrance..])}")
+  lines
 }
 
 // A step goes on with the chain before it, if that ends at its entry and not at a group.

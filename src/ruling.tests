@@ -12,6 +12,17 @@ const premises = """
     rests on: review
   quote clipped: It works
     from: trial
+  source blog: Blog
+    cites: blog, trial
+  source rumor: Rumor
+    cites: rumor
+  claim Cheap: It is cheap.
+  claim worth: It is worth it.
+    rests on: cheap, works + cheap
+  claim wise: It is wise.
+    rests on: worth
+  claim broken
+    rests on: cheap + cheap
   """
 
 // The lines below the heading of a conclusion's verdict.
@@ -43,4 +54,28 @@ test "one flagged member earns the warning, unless another alternative has none"
 test "a bad member spoils its group, and no other alternative" {
   expect explained("trial + {each("lost", "c")}, review")
     == ["  It reaches firsthand evidence: c -> review -> trial"]
+}
+
+const needs = "  It needs a premise that lacks evidence:"
+
+test "the first member that lacks evidence is blamed, even if it's unknown or malformed" {
+  (written, shown) = each(("CHEAP", "Cheap"), ("Lost", "Lost"), ("broken", "broken"))
+  expect explained("gone, works + {written} + wise, worth + trial") == ["{needs} c -> {shown}"]
+}
+
+test "the chain to a missing premise is the shortest, and ends at a group's member" {
+  expect explained("cheap, wise") == ["{needs} c -> wise -> worth -> Cheap"]
+  expect explained("wise, worth") == ["{needs} c -> worth -> Cheap"]
+  expect explained("worth, trial + wise") == ["{needs} c -> wise"]
+}
+
+test "a group in a malformed entry explains nothing" {
+  expect explained("broken") == ["  It reaches no firsthand evidence."]
+}
+
+test "a loop follows the missing premise, unless its entries have evidence" {
+  expect explained("blog + cheap") == ["{needs} c -> Cheap"]
+  expect explained("blog + cheap + rumor")
+    == ["{needs} c -> Cheap", "  Way in: c -> rumor", "  Loop: rumor -> rumor"]
+  expect explained("trial + c") == ["{needs} c -> c", "  Loop: c -> c"]
 }

@@ -2,25 +2,39 @@
 import ./arguments { Arguments, Step, Thesis }
 import ./entry { Entry, Reference }
 import ./loops { Loops }
-import ./routes { Node }
+import ./routes { Node, Routes }
 
-// Entries are given by their positions. Each list starts at the entry that was judged.
+// A group's member that lacks evidence, and the chain to the entry that has the group.
+pub data Gap { way: List<Size>, premise: Reference }
+
+// Entries are given by their positions. Each list starts at the entry that was judged, and one that
+// leads into a loop ends at an entry that it has already passed.
 pub type Verdict =
   | stands(List<Step>, is_warned: Bool)
-  | circular(List<Size>)  // This ends at an entry that it has already passed.
+  | lacks_premise(Gap, into_loop: List<Size>?)
+  | circular(List<Size>)
   | unsupported
   | malformed
 
 pub type Support {
   pub readonly entries: List<Entry>,
   evidence: Arguments,
-  around_flags: Arguments,  // These have no flagged quotation.
+  around_flags: Arguments,             // These have no flagged quotation.
+  missing_premises: List<Reference?>,  // Each entry's first group member that lacks evidence.
+  to_gaps: Routes,
   loops: Loops,
 }
   claim argues_for(@evidence.theses, @entries, true)
   claim argues_for(@around_flags.theses, @entries, false)
+  claim @missing_premises.size == @entries.size and @to_gaps.nodes.size == @entries.size
   claim @loops.routes.nodes.size == @entries.size
-  claim every at in 0..@entries.size { mirrors(@loops.routes.nodes[at], @entries[at]) }
+  claim every at in 0..@entries.size {
+    is_missing_premise_if_any(@entries, @entries[at], @missing_premises[at])
+      and mirrors(@to_gaps.nodes[at], @entries, at)
+      and @loops.routes.nodes[at].links == @to_gaps.nodes[at].links
+      and @to_gaps.nodes[at].is_goal
+        == (is_wanting(@entries, at) and @missing_premises[at] is not none)
+  }
 
 spec fn can_count(entry: Entry, counts_flagged: Bool) -> Bool {
   not entry.is_malformed and (counts_flagged or entry.finding is not (:flagged(_) | :ambiguous(_)))
@@ -104,20 +118,52 @@ spec fn refers_to(entry: Entry, target: Size) -> Bool {
   any reference in entry.references { reference.target == target }
 }
 
-spec fn mirrors(node: Node, entry: Entry) -> Bool {
-  if entry.is_malformed { return node.links.size == 0 }
+// Only such entries explain why a conclusion is rejected.
+spec fn is_wanting(entries: [Entry], at: Int) -> Bool {
+  entries.get(at) is some(entry) and not entry.is_malformed and not has_evidence(entries, at)
+}
+
+spec fn mirrors(node: Node, entries: [Entry], at: Int) -> Bool {
+  entry = entries.get(at) else return false
+  if not is_wanting(entries, at) { return node.links.size == 0 }
   (every link in node.links { refers_to(entry, link) }) and every reference in entry.references {
     if reference.target is some(target) { node.links.has(target) }
   }
 }
 
-// Whether `chain` leads from `start` through well-formed entries that each have a resolved
-// reference to the next.
+// Whether `chain` leads from `start` through well-formed entries that lack evidence, and that each
+// have a resolved reference to the next.
 spec fn is_chain(entries: [Entry], start: Int, chain: [Size]) -> Bool {
   chain.size > 0
     and chain[0] == start
-    and (every at in chain { at < entries.size and not entries[at].is_malformed })
+    and (every at in chain { at < entries.size and is_wanting(entries, at) })
     and every step in 1..chain.size { refers_to(entries[chain[step - 1]], chain[step]) }
+}
+
+spec fn leads_to_evidence(entries: [Entry], reference: Reference) -> Bool {
+  reference.target is some(target) and has_evidence(entries, target)
+}
+
+spec fn is_missing_premise(entries: [Entry], entry: Entry, premise: Reference) -> Bool {
+  not leads_to_evidence(entries, premise)
+    and any group in entry.alternatives() { group.size > 1 and group.has(premise) }
+}
+
+spec fn is_missing_premise_if_any(entries: [Entry], entry: Entry, found: Reference?) -> Bool {
+  if found is some(premise) { return is_missing_premise(entries, entry, premise) }
+  every group in entry.alternatives() {
+    group.size <= 1 or every member in group { leads_to_evidence(entries, member) }
+  }
+}
+
+pub spec fn is_gap(entries: [Entry], start: Int, gap: Gap) -> Bool {
+  is_chain(entries, start, gap.way)
+    and is_missing_premise(entries, entries[gap.way[gap.way.size - 1]], gap.premise)
+}
+
+pub spec fn is_chain_to_group(entries: [Entry], start: Int, chain: [Size]) -> Bool {
+  is_chain(entries, start, chain)
+    and any group in entries[chain[chain.size - 1]].alternatives() { group.size > 1 }
 }
 
 // Whether `chain` ends at an entry that it has already passed.
@@ -131,8 +177,13 @@ pub fn Support.new(take entries: List<Entry>) -> Support {
 
   evidence = Arguments(entries.map(each => thesis_of(each, true)))
   around_flags = Arguments(entries.map(each => thesis_of(each, false)))
-  loops = Loops(entries.map(each => node_of(each)))
-  Support { entries, evidence, around_flags, loops }
+  missing_premises = entries.map(each => missing_premise(each, evidence))
+  nodes = List.filled_by(entries.size, at => {
+    node_of(entries[at], evidence.holds(at), missing_premises[at] is not none)
+  })
+
+  loops = Loops(nodes)
+  Support { entries, evidence, around_flags, missing_premises, to_gaps: Routes(nodes), loops }
 }
 
 // A malformed entry has no argument, whatever it says. A bad reference spoils its own alternative.
@@ -156,12 +207,27 @@ fn targets_of(alternative: [Reference]) -> List<Size>? {
   targets
 }
 
-// A malformed entry is a dead end, whatever it says.
-fn node_of(entry: Entry) -> Node {
-  claim mirrors(result, entry)
+fn is_lacking(reference: Reference, evidence: Arguments) -> Bool {
+  target = reference.target else return true
+  not evidence.holds(target)
+}
 
-  if entry.is_malformed { return Node { is_goal: false, links: [] } }
-  Node { is_goal: false, links: entry.references.filter_map(reference => reference.target) }
+fn missing_premise(entry: Entry, evidence: Arguments) -> Reference? {
+  for group in entry.alternatives() {
+    if group.size > 1
+        and group.first_where(member => is_lacking(member, evidence)) is some(member) {
+      return member
+    }
+  }
+
+  none
+}
+
+// An entry that's malformed or has evidence is a dead end, since nothing behind it explains a
+// rejection.
+fn node_of(entry: Entry, has_argument: Bool, lacks_premise: Bool) -> Node {
+  if entry.is_malformed or has_argument { return Node { is_goal: false, links: [] } }
+  Node { is_goal: lacks_premise, links: entry.references.filter_map(reference => reference.target) }
 }
 
 pub fn Support.verdict(self, start: Size) -> Verdict {
@@ -174,10 +240,21 @@ pub fn Support.verdict(self, start: Size) -> Verdict {
       and is_warned == not has_unflagged_evidence(@entries, start)
   }
 
-  // A loop that's given is in the notebook, and only evidence excuses one from being given.
-  claim if result is :circular(way) { is_circular_chain(@entries, start, way) }
+  // A premise that's blamed lacks evidence, and one is blamed whenever the way leads to a group.
+  claim if result is :lacks_premise(gap, _) { is_gap(@entries, start, gap) }
   claim every chain: List<Size> {
-    if is_circular_chain(@entries, start, chain) { result is :stands(..) | :circular(_) }
+    if is_chain_to_group(@entries, start, chain) { result is :lacks_premise(..) }
+  }
+
+  // A loop that's given is in the notebook, and one is given whenever the way leads into one.
+  claim if result is :circular(way) | :lacks_premise(_, some(way)) {
+    is_circular_chain(@entries, start, way)
+  }
+
+  claim every chain: List<Size> {
+    if is_circular_chain(@entries, start, chain) {
+      result is :circular(_) | :lacks_premise(_, some(_))
+    }
   }
 
   claim (result is :malformed) == @entries[start].is_malformed
@@ -185,5 +262,11 @@ pub fn Support.verdict(self, start: Size) -> Verdict {
   if @entries[start].is_malformed { return :malformed }
   if @around_flags.argument(start) is some(steps) { return :stands(steps, is_warned: false) }
   if @evidence.argument(start) is some(steps) { return :stands(steps, is_warned: true) }
-  if @loops.way_from(start) is some(way) { :circular(way) } else { :unsupported }
+  into_loop = @loops.way_from(start)
+  if @to_gaps.route(start) is some(way) {
+    premise = @missing_premises[way[way.size - 1]] else panic("a route ends at a goal")
+    return :lacks_premise(Gap { way, premise }, into_loop)
+  }
+
+  if into_loop is some(way) { :circular(way) } else { :unsupported }
 }
