@@ -1,6 +1,6 @@
 // Words what was found in a notebook.
 import printf
-import ./entry { Entry }
+import ./entry { Entry, Reference }
 import ./notebook { Notebook }
 import ./outline { Problem }
 import ./quotation { Finding, Omission }
@@ -143,25 +143,40 @@ fn write_conclusions<E>(support: Support, edit totals: Totals, print: fn(Str) fa
 
     if not entry.is_malformed and entry.references.size > 0 {
       print("  Trace:")
-      for step in tracer.trace(support.entries, at) { print(trace_line(support.entries, step)) }
+      for step in tracer.trace(support.entries, at) { print(trace_line(support, step)) }
     }
 
     print("")
   }
 }
 
-fn trace_line(entries: [Entry], step: Step) -> Text {
+fn trace_line(support: Support, step: Step) -> Text {
   indent = "  ".repeat(2 + min(step.depth, max_indented_depth))
   level = if step.depth > max_indented_depth { "(level {step.depth + 1}) " } else { "" }
-  referrer = entries[step.referrer]
-  reference = referrer.references[step.reference]
-  start = "{indent}{level}{referrer.kind.link}"
-  (some(target), some(outcome)) = (reference.target, step.outcome)
-    else return "{start} {reference.name} [bad reference at line {reference.line}]"
+  entries = support.entries
+  link = entries[step.referrer].kind.link
+  text = match step.subject {
+    :single(reference) => "{link} {reference_text(entries, reference, step.outcome)}"
+    :group(members) => "{link} {group_text(support, members)}"
+    :member(reference) => "needs {reference_text(entries, reference, step.outcome)}"
+  }
+
+  "{indent}{level}{text}"
+}
+
+fn reference_text(entries: [Entry], reference: Reference, outcome: Outcome?) -> Text {
+  (some(target), some(known)) = (reference.target, outcome)
+    else return "{reference.name} [bad reference at line {reference.line}]"
 
   entry = entries[target]
   quote_label = if is_well_formed_quote(entry) { finding_label(entry.finding) } else { "" }
-  "{start} {entry.description("{quote_label}{label(outcome)}")}"
+  entry.description("{quote_label}{label(known)}")
+}
+
+fn group_text(support: Support, members: [Reference]) -> Text {
+  names = members.map(member => member.shown_name(support.entries)).join(" + ")
+  lacking = support.lacking_members(members).map(member => member.shown_name(support.entries))
+  if lacking.is_empty() { names } else { "{names} [lacks {lacking.join(", ")}]" }
 }
 
 fn is_well_formed_quote(entry: Entry) -> Bool { entry.kind is :quote and not entry.is_malformed }

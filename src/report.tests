@@ -121,6 +121,45 @@ test "a deep trace numbers its levels" {
   expect output.contains("\n{margin}(level 18) cites source s18 ")
 }
 
+test "a group has a line in the trace, which lists the members that lack evidence" {
+  input = """
+    conclusion c: C
+      rests on: LAB + Lost + rumor, a
+    claim a: A
+      rests on: lab + lab
+    source lab: Lab
+      firsthand
+    source rumor: Rumor
+    """
+  expect report_on(input).starts_with("""
+    STANDS: conclusion c (line 1): C
+      It reaches firsthand evidence: c -> a -> lab + lab
+      Trace:
+        rests on lab + Lost + rumor [lacks Lost, rumor]
+          needs source lab (line 5) [firsthand]: Lab
+          needs Lost [bad reference at line 2]
+          needs source rumor (line 7) [dead end]: Rumor
+        rests on claim a (line 3): A
+          rests on lab + lab
+            needs source lab (line 5) [firsthand]: Lab
+            needs source lab (line 5) [firsthand]: Lab
+
+    """)
+}
+
+test "a group's line takes a level of a deep trace" {
+  var input = "conclusion c: C\n rests on: a1\nsource s: S\n firsthand\n"
+  for level in 1..12 {
+    input.add("claim a{level}: A\n rests on: a{level + 1} + s\n")
+  }
+
+  output = report_on(input)
+  margin = " ".repeat(36)
+  expect output.contains("\n{margin}needs claim a9 ")
+  expect output.contains("\n{margin}(level 18) rests on a10 + s [lacks a10]\n")
+  expect output.contains("\n{margin}(level 19) needs claim a10 ")
+}
+
 test "a flagged quotation is shown with its missing words, even if nothing rests on it" {
   input = """
     source lab: Lab

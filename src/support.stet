@@ -230,6 +230,12 @@ fn node_of(entry: Entry, has_argument: Bool, lacks_premise: Bool) -> Node {
   Node { is_goal: lacks_premise, links: entry.references.filter_map(reference => reference.target) }
 }
 
+pub fn Support.lacking_members(self, group: [Reference]) -> List<Reference> {
+  claim result == group.filter(member => not leads_to_evidence(@entries, member))
+
+  group.filter(member => is_lacking(member, @evidence))
+}
+
 pub fn Support.verdict(self, start: Size) -> Verdict {
   // Evidence is enough, whatever loops, mistakes or flags there are beside it.
   claim (result is :stands(..)) == has_evidence(@entries, start)

@@ -1,6 +1,6 @@
 // Walks from a conclusion through everything that it rests on. Each entry's references are followed
 // once in a whole report, so that shared support and loops can't multiply its length.
-import ./entry { Entry }
+import ./entry { Entry, Reference }
 
 // Whether the trace goes on below an entry, and why if it doesn't.
 pub type Outcome =
@@ -12,9 +12,12 @@ pub type Outcome =
   | traced_above
   | own_trace
 
-// The reference at position `reference` in the entry `referrer`, which is `depth` links below the
-// conclusion. It has no outcome if it wasn't resolved.
-pub data Step { depth: Size, referrer: Size, reference: Size, outcome: Outcome? }
+// A group has a step of its own, and its members follow one level below.
+pub type Subject = single(read Reference) | group([Reference]) | member(read Reference)
+
+// Something that the entry `referrer` refers to, `depth` levels below the conclusion. A group has
+// no outcome, and nor has a reference that wasn't resolved.
+pub data Step { depth: Size, referrer: Size, subject: Subject, outcome: Outcome? = none }
 
 type Progress = waiting | on_path | finished
 
@@ -24,34 +27,54 @@ pub fn Tracer.new(entries: [Entry]) -> Tracer {
   Tracer { progress: List.filled(entries.size, Progress.waiting) }
 }
 
-data Visit { entry: Size, next_reference: Size = 0 }
+type Task = visit(Step) | finish(Size)
 
-// The steps are in depth-first order. The path is a list, since a notebook sets its depth.
+// The steps are in depth-first order. What's left to do is a list, since a notebook sets its depth.
 pub fn Tracer.trace(edit self, entries: [Entry], conclusion: Size) -> List<Step> {
-  var steps = List<Step>(), path: List<Visit> = [Visit { entry: conclusion }]
-  @progress[conclusion] = :on_path
-  while path.pop() is some(visit) {
-    reference = entries[visit.entry].references.get(visit.next_reference) else {
-      @progress[visit.entry] = :finished
-      continue
-    }
-
-    outcome = reference.target.map(target => outcome_of(entries[target], @progress[target]))
-    steps.push(Step {
-      depth: path.size,
-      referrer: visit.entry,
-      reference: visit.next_reference,
-      outcome,
-    })
-
-    path.push(Visit { ..visit, next_reference: visit.next_reference + 1 })
-    if reference.target is some(target) and outcome == :followed {
-      @progress[target] = :on_path
-      path.push(Visit { entry: target })
+  var steps = List<Step>(), tasks = List<Task>()
+  @follow(entries, conclusion, 0, edit tasks)
+  while tasks.pop() is some(task) {
+    match task {
+      :finish(entry) => @progress[entry] = :finished
+      :visit(step) => {
+        target = target_of(step.subject)
+        outcome = target.map(at => outcome_of(entries[at], @progress[at]))
+        steps.push(Step { ..step, outcome })
+        if target is some(at) and outcome == :followed {
+          @follow(entries, at, step.depth + 1, edit tasks)
+        }
+      }
     }
   }
 
   steps
+}
+
+// The tasks are added backward, since the last is done first.
+fn Tracer.follow(edit self, entries: [Entry], referrer: Size, depth: Size, edit tasks: List<Task>) {
+  from entries
+
+  @progress[referrer] = :on_path
+  tasks.push(:finish(referrer))
+  for alternative in reverse entries[referrer].alternatives() {
+    if alternative.size == 1 {
+      tasks.push(:visit(Step { depth, referrer, subject: :single(alternative[0]) }))
+      continue
+    }
+
+    for member in reverse alternative {
+      tasks.push(:visit(Step { depth: depth + 1, referrer, subject: :member(member) }))
+    }
+
+    tasks.push(:visit(Step { depth, referrer, subject: :group(alternative) }))
+  }
+}
+
+fn target_of(subject: Subject) -> Size? {
+  match subject {
+    :single(reference) | :member(reference) => reference.target
+    :group(_) => none
+  }
 }
 
 fn outcome_of(entry: Entry, progress: Progress) -> Outcome {
