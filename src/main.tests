@@ -32,8 +32,8 @@ test "a rejected conclusion, a flagged quotation or a problem exits with 1" with
 test "a drawn notebook gets the model's output and exit code" (seed: u32) with scenarios {
   with_tool(() => {
     var rng = random.new(seed)
-    for _ in 0..5 {
-      model = Model { all: sketches.draw(edit rng) }
+    for round in 0..10 {
+      model = Model { all: sketches.draw(edit rng, with_groups: round >= 5) }
       expect run_command("", input: sketches.written(model.all))
         == CommandResult { exit_code: model.exit_code(), stdout: model.report() }
     }

@@ -257,7 +257,7 @@ test "the example notebook gives the example report" {
 test "a drawn notebook gets the model's report, to the letter" {
   var rng = random.new(5), reports = List<Text>()
   for _ in 0..4000 {
-    all = sketches.draw(edit rng)
+    all = sketches.draw(edit rng, with_groups: false)
     report = report_on(sketches.written(all))
     expect report == Model { all }.report()
     reports.push(report)
@@ -269,6 +269,34 @@ test "a drawn notebook gets the model's report, to the letter" {
     "commented out",
   ]
   for part in rare_parts { expect reports.count(report => report.contains(part)) >= 50 }
+}
+
+test "a drawn notebook with groups gets the model's report, to the letter" {
+  var rng = random.new(14), reports = List<Text>()
+  for _ in 0..8000 {
+    all = sketches.draw(edit rng, with_groups: true)
+    report = report_on(sketches.written(all))
+    expect report == Model { all }.report()
+    reports.push(report)
+  }
+
+  // The drawing has to keep reaching the rarer kinds of verdict.
+  verdicts = reports.flat_map(report => {
+    report.split_text("\n\n").map(section => copy section.cut_text("  Trace:").0)
+  })
+
+  rare_pairs = [
+    ("It needs", "Way in:"),
+    ("It needs", "Loop:"),
+    (" + ", "Warning:"),
+    (" + ", "\n    n"),
+  ]
+  for (first, second) in rare_pairs {
+    expect verdicts.count(verdict => verdict.contains(first) and verdict.contains(second)) >= 50
+  }
+
+  expect verdicts.count(verdict => verdict.count(" + ") >= 2 and verdict.count("\n    n") >= 2)
+    >= 10
 }
 
 test "a written passage and quotation get the flag and the missing words of a real fit" {
@@ -297,6 +325,8 @@ const damage: List<Text> = [
   " ",
   ":",
   ",",
+  "+",
+  " + safe",
   "#",
   "\{",
   "}",
