@@ -3,10 +3,12 @@ import graph
 import ./routes { Node, Routes, is_walk }
 
 pub type Loops {
-  links: graph.Graph,
+  links: graph.Graph,           // Only those that are a part of some loop.
   pub readonly routes: Routes,  // Their goals are the nodes that are on loops.
   ranks: ProofOnly<List<u32>>,
+  rounds: Map<Size, List<Size>> = Map(),  // What `round_from` gave for some entrances.
 }
+  claim every entrance, round in @rounds { is_round(@routes.nodes, entrance, round) }
   // A walk that meets no goal only goes down in rank, so it can never come back.
   claim @ranks.size == @routes.nodes.size
   claim every at in 0..@ranks.size {
@@ -17,6 +19,10 @@ pub type Loops {
 // Whether `way` is a walk from `start` that ends at a node which it has already passed.
 spec fn is_way_into_loop(nodes: [Node], start: Int, way: [Size]) -> Bool {
   is_walk(nodes, start, way) and any at in 0..way.size - 1 { way[at] == way[way.size - 1] }
+}
+
+spec fn is_round(nodes: [Node], entrance: Size, round: [Size]) -> Bool {
+  round.last() == entrance and is_walk(nodes, entrance, [entrance] + round)
 }
 
 pub fn Loops.new(nodes: [Node]) -> Loops {
@@ -32,7 +38,25 @@ pub fn Loops.new(nodes: [Node]) -> Loops {
     links: nodes[at].links,
   }))
 
-  Loops { links, routes, ranks: proof_only(ranks) }
+  // A search for a loop then never strays into premises that can't lead back.
+  looping = links.filter_edges((from, edge) => ranks[edge.target] == ranks[from])
+  Loops { links: looping, routes, ranks: proof_only(ranks) }
+}
+
+// Many starts may lead to one loop, which is then searched for just once. Loops can overlap, so
+// this stops when those that it keeps take as much room as the nodes.
+pub fn Loops.prepare_for(edit self, starts: [Size]) {
+  claim identical(@routes, old @routes)
+
+  var kept = 0
+  for start in starts {
+    if kept >= @routes.nodes.size { return }
+    entrance = @routes.route(start)?.last() else continue
+    if @rounds.has(entrance) { continue }
+    round = @round_from(entrance)
+    kept += round.size
+    @rounds[entrance] = round
+  }
 }
 
 // The way to the nearest node that's on a loop, and then around its shortest loop.
@@ -47,14 +71,15 @@ pub fn Loops.way_from(self, start: Size) -> List<Size>? {
   }
 
   way_in = try @routes.route(start)
-  way_in + @round_from(way_in[way_in.size - 1])
+  entrance = way_in[way_in.size - 1]
+  if @rounds.get(entrance) is some(round) { way_in + round } else { way_in + @round_from(entrance) }
 }
 
 // The nodes that follow `entrance` on its shortest loop. The library's search isn't proved, so each
 // link is checked.
 fn Loops.round_from(self, entrance: Size) -> List<Size> {
   require entrance < @routes.nodes.size
-  claim result.last() == entrance and is_walk(@routes.nodes, entrance, [entrance] + result)
+  claim is_round(@routes.nodes, entrance, result)
 
   path = @links.shortest_path(entrance, at => at == entrance) else panic("it's on a loop")
   var round = List<Size>(), at = entrance

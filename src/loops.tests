@@ -21,10 +21,13 @@ fn distances(nodes: [Node]) -> [[Int; 4]; 4] {
 
 fn expect_nearest_loops(nodes: [Node]) {
   loops = Loops(nodes)
+  var prepared = copy loops
+  prepared.prepare_for([3, 2, 1, 0])
   between = distances(nodes)
   on_loops = [0, 1, 2, 3].filter(at => between[at][at] < far)
   for start in 0..4 {
     nearest = on_loops.map(at => if at == start { 0 } else { between[start][at] }).min() else far
+    expect prepared.way_from(start) == loops.way_from(start)
     way = loops.way_from(start) else {
       expect nearest == far
       continue

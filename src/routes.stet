@@ -7,8 +7,18 @@ pub type Routes {
   pub readonly nodes: List<Node>,
   // The number of links from each node to the nearest goal, or none if it can't reach one.
   distances: List<Size?>,
+  // Each node's first link that's one step nearer. Many routes may pass a node that has many links.
+  next_steps: List<Size?>,
 }
-  claim @distances.size == @nodes.size
+  claim @distances.size == @nodes.size and @next_steps.size == @nodes.size
+  claim every at in 0..@nodes.size {
+    if @next_steps[at] is some(next) {
+      @nodes[at].links.has(next)
+        and @distances[at] is some(distance)
+        and @distances.get(next) is some(some(nearer))
+        and nearer == distance - 1
+    }
+  }
   claim every node in @nodes {
     every link in node.links { link < @nodes.size }
   }
@@ -89,7 +99,13 @@ pub fn Routes.new(take nodes: List<Node>) -> Routes {
     head += 1
   }
 
-  Routes { nodes, distances }
+  next_steps = List.filled_by(nodes.size, at => next_step(nodes[at], distances[at], distances))
+  Routes { nodes, distances, next_steps }
+}
+
+fn next_step(node: Node, distance: Size?, distances: [Size?]) -> Size? {
+  known = try distance
+  node.links.first_where(link => distances[link] is some(nearer) and nearer == known - 1)
 }
 
 // For each node, the nodes that link to it.
@@ -122,8 +138,7 @@ pub fn Routes.route(self, start: Size) -> List<Size>? {
   var route: List<Size> = [start], at = start
   while distance > 0 {
     distance -= 1
-    at = @nodes[at].links.first_where(link => @distances[link] == distance)
-      else panic("a node got its distance from one of its links")
+    at = @next_steps[at] else panic("a node got its distance from one of its links")
     route.push(at)
   }
 

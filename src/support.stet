@@ -19,13 +19,13 @@ pub type Verdict =
 pub type Support {
   pub readonly entries: List<Entry>,
   evidence: Arguments,
-  around_flags: Arguments,             // These have no flagged quotation.
+  around_flags: Arguments?,            // These avoid the flagged quotations, if there are any.
   missing_premises: List<Reference?>,  // Each entry's first group member that lacks evidence.
   to_gaps: Routes,
   loops: Loops,
 }
   claim argues_for(@evidence.theses, @entries, true)
-  claim argues_for(@around_flags.theses, @entries, false)
+  claim argues_for((@around_flags else @evidence).theses, @entries, false)
   claim @missing_premises.size == @entries.size and @to_gaps.nodes.size == @entries.size
   claim @loops.routes.nodes.size == @entries.size
   claim every at in 0..@entries.size {
@@ -176,13 +176,20 @@ pub fn Support.new(take entries: List<Entry>) -> Support {
   claim identical(result.entries, old entries)
 
   evidence = Arguments(entries.map(each => thesis_of(each, true)))
-  around_flags = Arguments(entries.map(each => thesis_of(each, false)))
+  around_flags: Arguments? = if entries.any(each => each.is_flagged()) {
+    Arguments(entries.map(each => thesis_of(each, false)))
+  } else {
+    none
+  }
+
   missing_premises = entries.map(each => missing_premise(each, evidence))
   nodes = List.filled_by(entries.size, at => {
     node_of(entries[at], evidence.holds(at), missing_premises[at] is not none)
   })
 
-  loops = Loops(nodes)
+  var loops = Loops(nodes)
+  positions = List.filled_by(entries.size, at => Size(at))
+  loops.prepare_for(positions.filter(at => entries[at].kind is :conclusion))
   Support { entries, evidence, around_flags, missing_premises, to_gaps: Routes(nodes), loops }
 }
 
@@ -266,7 +273,8 @@ pub fn Support.verdict(self, start: Size) -> Verdict {
   claim (result is :malformed) == @entries[start].is_malformed
 
   if @entries[start].is_malformed { return :malformed }
-  if @around_flags.argument(start) is some(steps) { return :stands(steps, is_warned: false) }
+  unflagged = @around_flags else @evidence
+  if unflagged.argument(start) is some(steps) { return :stands(steps, is_warned: false) }
   if @evidence.argument(start) is some(steps) { return :stands(steps, is_warned: true) }
   into_loop = @loops.way_from(start)
   if @to_gaps.route(start) is some(way) {

@@ -51,3 +51,43 @@ LC_ALL=C awk 'BEGIN {
   }
 }' > in
 expect_report 1 'line 399999: source s99999 is malformed: this line continues' 'Problems: 100000'
+
+# A ladder of 50,000 rungs, where two groups share both premises below. Then its foot loops back.
+awk 'BEGIN {
+  n = 50000
+  print "conclusion c: C\n  rests on: a0 + b0"
+  for (i = 0; i < n; i++) {
+    printf "claim a%d: A\n  rests on: a%d + b%d\n", i, i + 1, i + 1
+    printf "claim b%d: B\n  rests on: b%d + a%d\n", i, i + 1, i + 1
+  }
+  printf "source lab: Lab\n  firsthand\nclaim a%d: A\n  rests on: lab\nclaim b%d: B\n", n, n
+}' > ladder
+{ cat ladder; echo '  rests on: lab'; } > in
+expect_report 0 '    a50000 -> lab' '    b0 -> b1 + a1' 'Conclusions: 1 standing, 0 rejected'
+{ cat ladder; echo '  rests on: lab + a0'; } > in
+expect_report 1 'lacks evidence: c -> a0' 'a49999 -> b50000 -> a0' 'rests on lab + a0 [lacks a0]'
+
+# One group of 100,000 members, each of which gets its evidence from the one before.
+awk 'BEGIN {
+  n = 100000
+  printf "conclusion c: C\n  rests on: s0"
+  for (i = 1; i < n; i++) printf " + s%d", i
+  print "\nsource s0: S\n  firsthand"
+  for (i = 1; i < n; i++) printf "source s%d: S\n  cites: s%d\n", i, i - 1
+}' > in
+expect_report 0 '    s99999 -> s99998' 'Conclusions: 1 standing, 0 rejected'
+
+# 50,000 conclusions whose groups share a hub, which has 50,000 groups that loop back to it. Every
+# other conclusion also has a loop of its own. Then the hub's last alternative gets evidence.
+awk 'BEGIN {
+  n = 50000
+  for (i = 0; i < n; i++) {
+    printf "conclusion c%d: C\n  rests on: hub + lab%s\n", i, i % 2 ? ", own" i : ""
+    printf "claim own%d: O\n  rests on: c%d\nclaim p%d: P\n  rests on: hub\n", i, i, i
+  }
+  print "source lab: Lab\n  firsthand\nclaim hub: Hub"
+  for (i = 0; i < n; i++) printf "  rests on: lab + p%d\n", i
+}' > in
+expect_report 1 'c49998 -> hub' 'Loop: hub -> p0 -> hub' 'Loop: c49999 -> own49999 -> c49999'
+echo '  rests on: lab + lab' >> in
+expect_report 0 '    hub -> lab + lab' 'Conclusions: 50000 standing, 0 rejected'
