@@ -137,6 +137,8 @@ pub fn Routes.route(self, start: Size) -> List<Size>? {
   var distance = try @distances[start]
   var route: List<Size> = [start], at = start
   while distance > 0 {
+    invariant is_walk(@nodes, start, route) and route.last() == at and @distances[at] == distance
+
     distance -= 1
     at = @next_steps[at] else panic("a node got its distance from one of its links")
     route.push(at)

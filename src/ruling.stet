@@ -88,6 +88,8 @@ fn explanation(entries: [Entry], start: Size, verdict: Verdict) -> List<Text> {
 }
 
 fn gap_line(entries: [Entry], gap: Gap) -> Text {
+  claim result.starts_with("  It needs")
+
   premise = gap.premise.shown_name(entries)
   "  It needs a premise that lacks evidence: {chain(entries, gap.way)} -> {premise}"
 }
@@ -105,8 +107,13 @@ fn with_loop(take reason: Text, entries: [Entry], way: [Size]) -> List<Text> {
 
 // A step goes on with the chain before it, if that ends at its entry and not at a group.
 fn argument_lines(entries: [Entry], start: Size, steps: [Step]) -> List<Text> {
+  claim result.size > 0 and every each in result { not each.starts_with("  W") }
+
   var lines = List<Text>(), line = "  It reaches firsthand evidence: {entries[start].name}"
   for at, step in steps {
+    invariant line.size > 2 and line[2] != 'W'
+    invariant every each in lines { not each.starts_with("  W") }
+
     if at > 0 and steps[at - 1].premises != [step.thesis] {
       lines.push(line)
       line = "    {entries[step.thesis].name}"

@@ -1,4 +1,6 @@
 // Decides whether an entry has evidence, and finds its argument, or why it has none.
+part proofs/evidence
+
 import ./arguments { Arguments, Step, Thesis }
 import ./entry { Entry, Reference }
 import ./loops { Loops }
@@ -29,11 +31,14 @@ pub type Support {
   claim @missing_premises.size == @entries.size and @to_gaps.nodes.size == @entries.size
   claim @loops.routes.nodes.size == @entries.size
   claim every at in 0..@entries.size {
-    is_missing_premise_if_any(@entries, @entries[at], @missing_premises[at])
-      and mirrors(@to_gaps.nodes[at], @entries, at)
+    if @missing_premises[at] is some(premise) {
+      is_missing_premise(@entries, @entries[at], premise)
+    }
+  }
+  claim every at in 0..@entries.size {
+    mirrors(@to_gaps.nodes[at], @entries, at)
       and @loops.routes.nodes[at].links == @to_gaps.nodes[at].links
-      and @to_gaps.nodes[at].is_goal
-        == (is_wanting(@entries, at) and @missing_premises[at] is not none)
+      and @to_gaps.nodes[at].is_goal == (is_wanting(@entries, at) and has_group(@entries[at]))
   }
 
 spec fn can_count(entry: Entry, counts_flagged: Bool) -> Bool {
@@ -89,6 +94,7 @@ pub spec fn is_argument(entries: [Entry], start: Int, steps: [Step], counts_flag
       step.thesis < entries.size
         and can_count(entries[step.thesis], counts_flagged)
         and is_alternative(entries[step.thesis], step.premises)
+        and (every other in steps { other.thesis != step.thesis or other.height == step.height })
         and every premise in step.premises {
           is_firsthand(entries, premise, counts_flagged)
             or any lower in steps { lower.thesis == premise and lower.height < step.height }
@@ -149,11 +155,8 @@ spec fn is_missing_premise(entries: [Entry], entry: Entry, premise: Reference) -
     and any group in entry.alternatives() { group.size > 1 and group.has(premise) }
 }
 
-spec fn is_missing_premise_if_any(entries: [Entry], entry: Entry, found: Reference?) -> Bool {
-  if found is some(premise) { return is_missing_premise(entries, entry, premise) }
-  every group in entry.alternatives() {
-    group.size <= 1 or every member in group { leads_to_evidence(entries, member) }
-  }
+spec fn has_group(entry: Entry) -> Bool {
+  any group in entry.alternatives() { group.size > 1 }
 }
 
 pub spec fn is_gap(entries: [Entry], start: Int, gap: Gap) -> Bool {
@@ -162,8 +165,7 @@ pub spec fn is_gap(entries: [Entry], start: Int, gap: Gap) -> Bool {
 }
 
 pub spec fn is_chain_to_group(entries: [Entry], start: Int, chain: [Size]) -> Bool {
-  is_chain(entries, start, chain)
-    and any group in entries[chain[chain.size - 1]].alternatives() { group.size > 1 }
+  is_chain(entries, start, chain) and has_group(entries[chain[chain.size - 1]])
 }
 
 // Whether `chain` ends at an entry that it has already passed.
@@ -182,7 +184,14 @@ pub fn Support.new(take entries: List<Entry>) -> Support {
     none
   }
 
+  proof holds_if_evidence(evidence, entries, true)
   missing_premises = entries.map(each => missing_premise(each, evidence))
+  prove every at in 0..entries.size {
+    if is_wanting(entries, at) { (missing_premises[at] is not none) == has_group(entries[at]) }
+  } by {
+    no_alternative_holds(evidence, entries, at)
+  }
+
   nodes = List.filled_by(entries.size, at => {
     node_of(entries[at], evidence.holds(at), missing_premises[at] is not none)
   })
@@ -208,18 +217,39 @@ fn thesis_of(entry: Entry, counts_flagged: Bool) -> Thesis {
 }
 
 fn targets_of(alternative: [Reference]) -> List<Size>? {
+  claim if result is some(targets) {
+    names_exactly(alternative, targets)
+  } else {
+    any member in alternative { member.target is none }
+  }
+
   var targets = List<Size>()
   for member in alternative { targets.push(try member.target) }
 
   targets
 }
 
+spec fn is_held(reference: Reference, evidence: Arguments) -> Bool {
+  reference.target is some(target) and evidence.heights.get(target) is some(some(_))
+}
+
 fn is_lacking(reference: Reference, evidence: Arguments) -> Bool {
+  claim result == not is_held(reference, evidence)
+
   target = reference.target else return true
   not evidence.holds(target)
 }
 
 fn missing_premise(entry: Entry, evidence: Arguments) -> Reference? {
+  claim if result is some(premise) {
+    not is_held(premise, evidence)
+      and any group in entry.alternatives() { group.size > 1 and group.has(premise) }
+  } else {
+    every group in entry.alternatives() {
+      group.size <= 1 or every member in group { is_held(member, evidence) }
+    }
+  }
+
   for group in entry.alternatives() {
     if group.size > 1
         and group.first_where(member => is_lacking(member, evidence)) is some(member) {
@@ -240,6 +270,7 @@ fn node_of(entry: Entry, has_argument: Bool, lacks_premise: Bool) -> Node {
 pub fn Support.lacking_members(self, group: [Reference]) -> List<Reference> {
   claim result == group.filter(member => not leads_to_evidence(@entries, member))
 
+  proof holds_if_evidence(@evidence, @entries, true)
   group.filter(member => is_lacking(member, @evidence))
 }
 
@@ -257,6 +288,10 @@ pub fn Support.verdict(self, start: Size) -> Verdict {
   claim if result is :lacks_premise(gap, _) { is_gap(@entries, start, gap) }
   claim every chain: List<Size> {
     if is_chain_to_group(@entries, start, chain) { result is :lacks_premise(..) }
+  } by {
+    if is_chain_to_group(@entries, start, chain) {
+      routes.no_route_is_missed(@to_gaps, start, chain)
+    }
   }
 
   // A loop that's given is in the notebook, and one is given whenever the way leads into one.
@@ -271,6 +306,16 @@ pub fn Support.verdict(self, start: Size) -> Verdict {
   }
 
   claim (result is :malformed) == @entries[start].is_malformed
+
+  proof holds_if_evidence(@evidence, @entries, true)
+  proof holds_if_evidence(@around_flags else @evidence, @entries, false)
+  prove every depth: Size {
+    if has_evidence_within(@entries, start, depth, false) {
+      has_evidence_within(@entries, start, depth, true)
+    }
+  } by {
+    flags_only_add(@entries, start, depth)
+  }
 
   if @entries[start].is_malformed { return :malformed }
   unflagged = @around_flags else @evidence
