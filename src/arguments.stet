@@ -119,7 +119,7 @@ spec fn is_waiting(
 }
 
 // Works upward from what's given, a height at a time, so that a loop can never vouch for itself. A
-// candidate waits for one premise at a time, so each of its premises is looked at at most twice.
+// candidate waits for one premise at a time, so each of its premises is looked at twice at most.
 fn heights_of(theses: [Thesis]) -> List<Size?> {
   claim are_earned(theses, result) and is_none_missed(theses, result)
 
@@ -132,8 +132,9 @@ fn heights_of(theses: [Thesis]) -> List<Size?> {
       if heights[at] is some(known) { known <= height } else { not theses[at].is_given }
     }
 
+    // No candidate has passed over a premise that lacks a height.
     invariant are_sound(woken, theses, heights)
-    invariant every others in waiting { are_sound(others, theses, heights) }
+      and every others in waiting { are_sound(others, theses, heights) }
 
     // No alternative is forgotten until its thesis has a height.
     invariant every at in 0..theses.size {
@@ -204,8 +205,6 @@ fn advance(
 
   var shown = List<Size>()
   for candidate in candidates {
-    invariant every at in shown { is_shown(at, theses, heights) }
-
     premises = theses[candidate.thesis].alternatives[candidate.alternative]
     var met = candidate.met
     while met < premises.size and heights[premises[met]] is not none {

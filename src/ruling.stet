@@ -111,9 +111,6 @@ fn argument_lines(entries: [Entry], start: Size, steps: [Step]) -> List<Text> {
 
   var lines = List<Text>(), line = "  It reaches firsthand evidence: {entries[start].name}"
   for at, step in steps {
-    invariant line.size > 2 and line[2] != 'W'
-    invariant every each in lines { not each.starts_with("  W") }
-
     if at > 0 and steps[at - 1].premises != [step.thesis] {
       lines.push(line)
       line = "    {entries[step.thesis].name}"
