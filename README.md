@@ -1,8 +1,8 @@
 # claimcheck
 
 Reads a plain-text notebook of claims, sources and quotations, and traces each conclusion back to its
-evidence. It rejects a conclusion whose support only goes around in a circle, and flags a quotation
-that cuts out a qualifier such as "never" or "only in mice".
+evidence. It rejects a conclusion whose support only goes around in a circle, or that needs a premise
+which lacks evidence. It flags a quotation that cuts out a qualifier such as "never" or "only in mice".
 
     stet release -o out/claimcheck
     out/claimcheck examples/drug.txt
@@ -39,7 +39,7 @@ line is ignored, so you can join notebooks that begin with one.
 |-|-|
 | `source` | `firsthand`, `cites: SOURCE, …` and `passage: TEXT`, all optional |
 | `quote` | `from: SOURCE` |
-| `claim`, `conclusion` | `rests on: NAME, …`, which may name entries of any kind |
+| `claim`, `conclusion` | `rests on: NAME, …`, which may name entries of any kind, and [groups](#groups) such as `NAME + NAME` |
 
 To withdraw a `rests on`, `cites` or `passage`, comment out its `|` lines too. An indented comment is a
 *commented-out field* if taking away its leading `#` marks would leave one of those three, with its
@@ -79,18 +79,73 @@ The notebook above gives this. [examples/drug.report.txt](examples/drug.report.t
     Quotations: 0 faithful, 1 flagged, 0 unchecked
     Problems: 0
 
-- **A conclusion** stands if any of its support leads to a firsthand source, and is rejected if none
-  does. You're warned if every way there goes through a flagged quotation.
+- **A conclusion** stands if it has evidence, and is rejected if it doesn't. A well-formed entry *has
+  evidence* if it's a firsthand source, or if every name in one of its alternatives has evidence. An
+  alternative is a single reference or a [group](#groups). Nothing gets evidence by way of itself.
+  You're warned if the conclusion would have none without flagged quotations.
 - **A quotation** is flagged if it keeps any word of a statement and loses any word of its qualifier,
   whether to an ellipsis or by starting late or stopping early. It's compared word by word, ignoring
   case and punctuation. If its source has no passage, it's unchecked, and still counts as support.
 - **A quotation that fits its passage in several ways** is faithful only if none of them drops a
   qualifier. If some do and some don't, it's flagged as `[ambiguous]`. Quote more words to settle it.
 - **Problems** are listed by line. A malformed entry supports nothing, and that includes a quotation
-  whose words aren't in its passage. An unknown reference supports nothing either, but its entry's
-  other references still count.
+  whose words aren't in its passage. An unknown reference supports nothing either. Each spoils any
+  group that it's in, but the other alternatives still count.
 
 [NOTES.md](NOTES.md) has the finer points.
+
+## Groups
+
+In `rests on`, names joined by `+` form a *group* of premises that only count together. So
+`works + safe, review` means both of the first two, or else the review. Spaces around `+` are optional.
+A group crosses a line end if the `+` ends one line or begins the next `|` line. Otherwise commas, line
+ends and repeated fields separate *alternatives*. A `+` without a name on each side makes its entry
+malformed. `cites` and `from` take no groups.
+
+    source trial: Ruiz (2021)
+      firsthand
+    source review: Narrative review
+      cites: trial
+    claim works: It works.
+      rests on: review
+    claim safe: It is safe.
+      rests on: review
+    claim cheap: It is cheap.
+    conclusion adopt: Adopt the drug.
+      rests on: works + safe
+    conclusion stock: Stock the drug.
+      rests on: works + cheap
+
+That gives these verdicts.
+
+    STANDS: conclusion adopt (line 10): Adopt the drug.
+      It reaches firsthand evidence: adopt -> works + safe
+        works -> review -> trial
+        safe -> review
+      Trace:
+        rests on works + safe
+          needs claim works (line 5): It works.
+            rests on source review (line 3): Narrative review
+              cites source trial (line 1) [firsthand]: Ruiz (2021)
+          needs claim safe (line 7): It is safe.
+            rests on source review (line 3) [traced above]: Narrative review
+
+    REJECTED: conclusion stock (line 12): Stock the drug.
+      It needs a premise that lacks evidence: stock -> cheap
+      Trace:
+        rests on works + cheap [lacks cheap]
+          needs claim works (line 5) [traced above]: It works.
+          needs claim cheap (line 9) [dead end]: It is cheap.
+
+- **A standing conclusion** shows a whole argument, with no flagged quotation unless it's warned. Each
+  entry uses the alternative whose longest chain is shortest, and the first written in a tie. A chain
+  stops at a group, and each member then gets a chain of its own, depth first. A member gets no line
+  if it's firsthand, or if a chain of this verdict has already led on from it. A chain also stops at
+  such an entry, as `safe -> review` does.
+- **A rejected conclusion** is explained only by way of well-formed entries that lack evidence. If it
+  has a group, or reaches one that way, you're shown the shortest chain to a group's member that lacks
+  evidence. "Way in" and "Loop" follow if those entries lead into a loop among themselves.
+- **The trace** gives a group a line, which lists the members that lack evidence, whatever the verdict.
 
 ## What's proved, and what's tested
 
@@ -103,19 +158,26 @@ The proofs cover every run that doesn't crash, and take Stet's libraries at thei
   that's allowed there. Or else no well-formed entry is one, and there's a problem at its line. An entry
   in which a commented-out field's `|` lines were found is malformed, with a problem where they begin.
 - Only tested: numbering and grouping the lines, which includes finding those `|` lines and leaving
-  them unread. Also reading kinds, names, texts and references from the lines, that a source which says
-  `firsthand` is taken as such, which other mistakes make an entry malformed, that a good entry is
-  accepted, and a problem's wording.
+  them unread. Also reading kinds, names, texts, references and their groups from the lines, that a
+  source which says `firsthand` is taken as such, which other mistakes make an entry malformed, that a
+  good entry is accepted, and a problem's wording.
 
 **Conclusions**
-- Proved, of the entries that were read: a conclusion stands exactly when a chain of references leads
-  from it to a firsthand source, with no malformed entry or unresolved reference in it. The chain
-  that's shown is such a chain. It gets the warning exactly when every such chain has a flagged
-  quotation. A rejected conclusion whose support leads into a loop is shown a loop that it leads into.
-- Checked on every call: that last proof rests on a check of each link in the loop, which a library
-  finds. A wrong one would crash the program, and never be shown.
+- Proved, of the entries and groups that were read: a conclusion stands exactly when it has evidence,
+  and gets the warning exactly when it would have none without flagged quotations. The argument that's
+  put into words uses whole alternatives of well-formed entries, and leads every member to firsthand
+  sources, never by way of itself. It has no flagged quotation unless there's the warning.
+- Proved of a rejected conclusion, following only well-formed entries that lack evidence: it's said to
+  need a premise exactly when it has or reaches a group. That premise lacks evidence, and is a member
+  of a group at the end of the chain that's shown. It's shown a loop exactly when it leads into one,
+  and that's a loop which it leads into.
+- Checked on every call: the proof about loops rests on a check of each link in the loop, which a
+  library finds. A wrong one would crash the program, and never be shown.
 - Only tested: that the check passes, and that the loop is the nearest and the shortest, on every graph
-  of four nodes. Also that a chain is the shortest, the "Way in" line, and the trace.
+  of four nodes. Also which alternative an argument uses, how it's divided into lines, that the chain
+  to a premise is the shortest, every tie, the "Way in" line, and that a notebook without groups gets
+  the report that it did before them. The trace is only tested, apart from a proof that the members
+  picked for `[lacks …]` are just those that lack evidence.
 
 **Quotations**
 - Proved, once the text is split into words and the tags are found: a well-formed quotation is compared
@@ -135,7 +197,8 @@ The proofs cover every run that doesn't crash, and take Stet's libraries at thei
   report has no control character or direction mark, apart from line ends.
 - Only tested: the wording of the lines, the loop that prints them, their order, that there are no
   others, and that a line with a control character keeps the rest of its text. Also that damaged
-  notebooks, and ones with 200,000 sources or a book for a passage, get a report with no crash.
+  notebooks, and ones with 200,000 sources, 100,000 groups or a book for a passage, get a report with
+  no crash.
 
 Besides examples, the tests compare the program with models that share none of its code, and try every
 walk or every fit. `src/model.tests` gives the whole report and the exit code of a drawn notebook, and
