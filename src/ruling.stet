@@ -66,7 +66,17 @@ pub fn Ruling.new(support: Support, at: Size) -> Ruling {
   verdict = support.verdict(at)
   stands = verdict is :stands(..)
   heading = "{if stands { "STANDS" } else { "REJECTED" }}: {support.entries[at].description()}"
-  Ruling { stands, lines: [heading] + explanation(support.entries, at, verdict) }
+  lines = [heading] + explanation(support.entries, at, verdict)
+
+  // Without these steps, the proof needs a long search.
+  prove reaches_group(support.entries, at) == (verdict is :lacks_premise(..))
+  prove has_loop(support.entries, at) == (verdict is :circular(_) | :lacks_premise(_, some(_)))
+  prove if verdict is :stands(steps, is_warned) {
+    lines[1..lines.size - Int(is_warned)] == argument_lines(support.entries, at, steps)
+      and lines.has(warning) == is_warned
+  }
+
+  Ruling { stands, lines }
 }
 
 fn explanation(entries: [Entry], start: Size, verdict: Verdict) -> List<Text> {

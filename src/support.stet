@@ -129,12 +129,17 @@ spec fn is_wanting(entries: [Entry], at: Int) -> Bool {
   entries.get(at) is some(entry) and not entry.is_malformed and not has_evidence(entries, at)
 }
 
-spec fn mirrors(node: Node, entries: [Entry], at: Int) -> Bool {
-  entry = entries.get(at) else return false
-  if not is_wanting(entries, at) { return node.links.size == 0 }
+spec fn is_dead_end(node: Node) -> Bool { not node.is_goal and node.links.size == 0 }
+
+spec fn has_links_of(node: Node, entry: Entry) -> Bool {
   (every link in node.links { refers_to(entry, link) }) and every reference in entry.references {
     if reference.target is some(target) { node.links.has(target) }
   }
+}
+
+spec fn mirrors(node: Node, entries: [Entry], at: Int) -> Bool {
+  entry = entries.get(at) else return false
+  if is_wanting(entries, at) { has_links_of(node, entry) } else { is_dead_end(node) }
 }
 
 // Whether `chain` leads from `start` through well-formed entries that lack evidence, and that each
@@ -263,6 +268,12 @@ fn missing_premise(entry: Entry, evidence: Arguments) -> Reference? {
 // An entry that's malformed or has evidence is a dead end, since nothing behind it explains a
 // rejection.
 fn node_of(entry: Entry, has_argument: Bool, lacks_premise: Bool) -> Node {
+  claim if entry.is_malformed or has_argument {
+    is_dead_end(result)
+  } else {
+    has_links_of(result, entry) and result.is_goal == lacks_premise
+  }
+
   if entry.is_malformed or has_argument { return Node { is_goal: false, links: [] } }
   Node { is_goal: lacks_premise, links: entry.references.filter_map(reference => reference.target) }
 }
