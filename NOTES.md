@@ -1,7 +1,10 @@
 # Notes
 
 ## Open questions about the spec
-None.
+- May an insertion stand in for a tagged qualifier? The ticket on square brackets says that a reworded
+  quotation should count as faithful, but rule 4 forbids it where a qualifier is among the replaced
+  words. Rule 4 is kept: given `It was {never} toxic`, "It was [rarely] toxic" is flagged, and so is
+  "It was [not ever] toxic".
 
 ## Rules that must always hold
 1. A conclusion of mine stands exactly when it has evidence, and the argument shown leads every member
@@ -11,7 +14,7 @@ None.
    that lack evidence, I'm shown such a loop that's really in my notebook.
 3. A malformed entry or an unknown reference never counts as support, and I'm told its line.
 4. A quotation is never passed as faithful if any way that it fits its passage drops a tagged
-   qualifier and keeps the statement that it governs.
+   qualifier and keeps the statement that it governs. Words that an insertion replaces are dropped.
 5. A quotation is only flagged for a qualifier that it can really have dropped, and I'm shown the
    missing words.
 6. Whatever is in my notebook, I get a report, and it can't send commands to my terminal.
@@ -20,7 +23,10 @@ None.
 8. A byte order mark at the start of a line makes no difference to my report.
 9. A premise that I'm told lacks evidence really does, and is a member of a group that my conclusion
    leads to.
-10. A notebook with no `+` in a `rests on` gets the same report as it did before there were groups.
+10. Groups make no difference to the report of a notebook with no `+` in a `rests on`.
+11. A quotation that fits its passage with its square brackets taken as punctuation gets the finding
+    of that reading, as it did before an editor's brackets were read.
+12. A quotation only fits if all of its words outside its insertions are in the passage, in their order.
 
 ## Other rules
 - Keywords and names are compared without regard to case. All kinds of entry share one set of names,
@@ -68,7 +74,15 @@ None.
   being in the passage, and isn't flagged.
 - An ellipsis may skip no words at all, so a passage's own ellipsis can be quoted.
 - A quotation has no tags. Braces in one are punctuation, so `{un}safe` there is two words.
-- An insertion such as `[sic]` in a quotation counts as its words, so the quotation won't fit.
+- A quotation's square brackets are read all one way: as punctuation if it fits so, and otherwise as an
+  editor's. Then a `[12]` or a `[never]` that's copied from the passage is an insertion too.
+- Square brackets in a quotation pair up from the left, and don't nest. In `[a [b] c]`, the insertion
+  is `[a [b]`, and `c` has to be in the passage. `[]` is an insertion.
+- A change of case is one letter, with any accents, that begins a longer word once its brackets are
+  gone, as in `[I]'m` or `non-[t]oxic`. So `[I] am`, `[X]-ray`, `[3]H` and `wom[e]n` have insertions.
+- An insertion only replaces whole words, and what touches it is a word by itself. So `give[s]` needs
+  "give" in the passage, `[Lee]'s` needs "s", and `[IL]-6` needs "-6".
+- An insertion fits wherever an ellipsis would, so even `[sic]` can make a quotation ambiguous.
 - A flag shows one fit. That's the first one, with its parts close together, if it drops a qualifier.
   Its missing words are those of each statement that lost a qualifier.
 - Every quotation is checked, whether or not anything rests on it, unless it's already malformed. Only
