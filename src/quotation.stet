@@ -1,4 +1,5 @@
 // Checks a quotation against its source's passage, and finds the words that it leaves out.
+import ./brackets
 import ./fitting { Run, drops_a_qualifier, is_fit }
 import ./passage { Passage }
 import ./span { Span }
@@ -95,7 +96,20 @@ pub spec fn is_true_finding(finding: Finding, quoted: [List<Text>], passage: Pas
   }
 }
 
+// Square brackets are only read as an editor's if the quotation doesn't fit as it's written, since
+// they may be the passage's own.
 pub fn check(quotation: Str, passage: Passage) -> Finding {
+  require has_words(quotation)
+
+  as_written = compare(quotation, passage)
+  if as_written is not :absent { return as_written }
+  resolved = brackets.resolve(quotation)
+  if resolved == quotation { return :absent }
+  compare(resolved, passage)
+}
+
+// Takes any square brackets as punctuation.
+fn compare(quotation: Str, passage: Passage) -> Finding {
   require has_words(quotation)
   claim is_true_finding(result, words.runs(quotation), passage)
 

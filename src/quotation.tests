@@ -86,3 +86,14 @@ test "a typeset minus sign or apostrophe is the same as a typed one" {
   expect check_against("It cured 10%–20% of them.", "It cured 10%-20%") == :faithful
   expect check_against(`It {canʼt} cure.`, "It can't cure") == :faithful
 }
+
+test "a word with a change of case is compared whole" {
+  expect check_against(study, each("[N]ever toxic", "[i]t was [n]ever toxic")) == :faithful
+  expect check_against(study, each("[S]he drug shrank", "[T]wo [T]ran", "[A]drug")) == :absent
+  expect missing_from("[T]oxic") == ["It was never"]
+}
+
+test "a passage's brackets are still punctuation" {
+  expect check_against("[T]he drug works.", "[T]he drug works") == :faithful
+  expect check_against("[T]he drug works.", each("The drug", "[T]he [d]rug")) == :absent
+}

@@ -99,6 +99,22 @@ fn is_inner_punctuation(chars: [Char], at: Size) -> Bool {
 // Whether a dash after this is a hyphen, as in "3-4", "10%-20%" or "(IL)-6", and not a sign.
 fn can_be_hyphenated(c: Char) -> Bool { role_of(c) is :joining or c is '%' | '‰' | '°' | ')' }
 
+// Whether `middle` is one letter, which begins a longer word when the three are written together.
+pub fn is_first_letter(before: Str, middle: Str, after: Str) -> Bool {
+  [letter] = without_accents(middle) else return false
+  earlier = without_accents(before)
+  chars = earlier + [letter] + without_accents(after)
+  at = earlier.size
+  unicode.is_letter(letter)
+    and joins(chars, at)
+    and joins(chars, at + 1)
+    and not joins(chars, at - 1)
+}
+
+fn without_accents(text: Str) -> List<Char> { text.chars.filter(c => role_of(c) is not :accent) }
+
+fn joins(chars: [Char], at: Int) -> Bool { 0 <= at < chars.size and role_at(chars, at) is :joining }
+
 fn key_of(word: Str) -> Text {
   var plain = ""
   for c in word.chars {
