@@ -104,7 +104,7 @@ pub fn check(quotation: Str, passage: Passage) -> Finding {
   as_written = compare(quotation, passage)
   if as_written is not :absent { return as_written }
   resolved = brackets.resolve(quotation)
-  if resolved == quotation { return :absent }
+  if resolved == quotation or not has_words(resolved) { return :absent }
   compare(resolved, passage)
 }
 

@@ -62,9 +62,8 @@ test "the same qualifier elsewhere in a quotation doesn't excuse it" {
     is :flagged(_)
 }
 
-test "a passage's own ellipsis can be quoted, and an insertion can't" {
+test "a passage's own ellipsis can be quoted" {
   expect check_against(`It was ... {never} toxic`, "It was ... never toxic") == :faithful
-  expect check_against(study, "It was never [sic] toxic") == :absent
 }
 
 test "a stop in the middle of a sentence doesn't part a qualifier from its statement" {
@@ -96,4 +95,45 @@ test "a word with a change of case is compared whole" {
 test "a passage's brackets are still punctuation" {
   expect check_against("[T]he drug works.", "[T]he drug works") == :faithful
   expect check_against("[T]he drug works.", each("The drug", "[T]he [d]rug")) == :absent
+}
+
+test "an insertion may replace any number of words, or none" {
+  quotation = each(
+    "It was never [sic] toxic",
+    "[The drug] was never toxic [emphasis added]",
+    "We ran [a trial, and the drug] was never toxic",
+    "It was[] never toxic[ity]",
+  )
+  expect check_against(study, quotation) == :faithful
+}
+
+test "an insertion that replaces a qualifier drops it, even if it says the same" {
+  expect missing_from("It was [{each("very", "not ever", "")}] toxic") == ["never"]
+  expect missing_from("[The drug] was [never] toxic") == ["It", "never"]
+  expect missing_from("The drug shrank tumors [in people]")
+    == ["though only in mice, within a week"]
+  expect missing_from("[Always] toxic") == ["It was never"]
+}
+
+test "an insertion that may have replaced a qualifier is ambiguous" {
+  text = `In rats it was {not} safe. In dogs it was quite safe.`
+  expect check_against(text, "it was [very] safe") is :ambiguous(_)
+  expect check_against(text, "dogs it was [very] safe") == :faithful
+}
+
+test "the words outside of the insertions have to be in the passage, in their order" {
+  quotation =
+    each("[It] is never toxic", "toxic [and] never", "[a] It was toxic", "tox[in]", "[a]]b")
+  expect check_against(study, quotation) == :absent
+}
+
+test "a quotation that's all insertions is absent, unless it fits as it's written" {
+  expect check_against(study, each("[It works.]", "[a] ... [b]!", "[toxic] [We]")) == :absent
+  expect check_against(study, "[never toxic]") == :faithful
+}
+
+test "a quotation that fits as it's written keeps that finding" {
+  // As an insertion, the first would drop a qualifier, and the second wouldn't keep its statement.
+  expect check_against(study, "It was [never] toxic") == :faithful
+  expect check_against(study, "We ran two trials. [The drug shrank tumors.]") is :flagged(_)
 }
