@@ -46,3 +46,32 @@ test "an insertion leaves the words beside it as they were" {
   keys = words.split(resolve("{before}[sic]{after}")).map(word => copy word.key)
   expect keys == words.split("{before}[]{after}").map(word => copy word.key)
 }
+
+// The words outside of the insertions, by the ticket's rules, for text whose only letter is `a`.
+fn quoted_words(text: [u8]) -> List<Text> {
+  var plain = "", at = 0
+  while at < text.size {
+    if text[at..].starts_with("[a]a") and not plain.ends_with("a") {
+      plain.add("a")
+      at += 3
+    } else if text[at] == '[' and text[at..].find(']') is some(length) {
+      plain.add(" ")
+      at += length + 1
+    } else {
+      plain.add(if text[at] == 'a' { "a" } else { " " })
+      at += 1
+    }
+  }
+
+  plain.words().map(word => copy word)
+}
+
+test "every short text keeps just the words outside of its insertions" {
+  var texts: List<Text> = [""]
+  for _ in 0..8 {
+    texts = texts.flat_map(text => ["a", " ", "[", "]"].map(next => text + next))
+    for text in texts {
+      expect words.split(resolve(text)).map(word => copy word.key) == quoted_words(text)
+    }
+  }
+}

@@ -133,6 +133,48 @@ pub fn Draft.written_quotation(self, edit rng: Rng) -> Text {
   if rng.below(4) == 0 { text + " …" } else { text }
 }
 
+// What a writer can do with a word that they quote.
+type Edit =
+  | kept
+  | recased    // Its first letter is in brackets.
+  | bracketed  // All of it is in brackets.
+  | replaced   // A remark takes its place.
+  | remarked   // A remark touches its end.
+
+// No passage has any of their words.
+const remarks: List<Text> = ["[sic]", "[s]", "[The\n  | drug]", "[a ... b]", "[a [b]"]
+
+// Writes the quotation with an editor's brackets, and changes `runs` to what has to fit.
+pub fn Draft.adapt_quotation(edit self, edit rng: Rng) -> Text {
+  var text = "", outside = List<List<Term>>(), has_new_words = false
+  for run in @runs {
+    text.add(ellipses[rng.below(ellipses.size)])
+    outside.push([])
+    for term in run {
+      var change = if rng.below(2) == 0 { Edit.kept } else { Edit.all[rng.below(Edit.all.size)] }
+      if change is :recased and term is :number { change = :bracketed }
+      word = if rng.below(2) == 0 { term.plain } else { term.other }
+      remark = remarks[rng.below(remarks.size)]
+      text.add(match change {
+        :kept => copy word
+        :recased => "[{word[..1]}]{word[1..]}"
+        :bracketed => "[{word}]"
+        :replaced => copy remark
+        :remarked => "{word}{remark}"
+      })
+
+      text.add(spaces[rng.below(spaces.size)])
+      if change is :kept | :recased | :remarked { outside[outside.size - 1].push(term) }
+      if change is :bracketed | :replaced | :remarked { outside.push([]) }
+      if change is :recased | :replaced | :remarked { has_new_words = true }
+    }
+  }
+
+  fits_as_written = not has_new_words and @fits(@runs, 0).size > 0
+  if not fits_as_written { @runs = outside.filter(run => run.size > 0) }
+  text
+}
+
 // Each fit is the positions of the words that it keeps.
 fn Draft.fits(self, runs: [List<Term>], from: Int) -> List<List<Int>> {
   run = runs.first() else return [[]]
@@ -196,7 +238,7 @@ pub table Expected | totals: Str                          | phrase: Str {
 pub fn Draft.expected(self) -> Expected {
   if @braces.any(brace => @statement_of(brace) == brace) { return :ungoverned }
   fits = @fits(@runs, 0)
-  if fits.is_empty() { return :absent }
+  if @runs.is_empty() or fits.is_empty() { return :absent }
   dropping = fits.count(fit => @dropped_by(fit).size > 0)
   if dropping == 0 { :faithful } else if dropping == fits.size { :certain } else { :ambiguous }
 }

@@ -299,18 +299,33 @@ test "a drawn notebook with groups gets the model's report, to the letter" {
     >= 10
 }
 
+fn compare_with_draft(draft: drafts.Draft, quotation: Str) -> drafts.Expected {
+  source = "source s: S\n  passage: {draft.written_passage()}"
+  report = report_on("{source}\nquote q: {quotation}\n  from: s")
+  expected = draft.expected()
+  expect report.contains("Quotations: {expected.totals}") and report.contains(expected.phrase)
+
+  accusation = report.lines().filter(line => line.starts_with("    ")).map(line => copy line)
+  expect draft.fair_accusations().has(accusation)
+  expected
+}
+
 test "a written passage and quotation get the flag and the missing words of a real fit" {
   var rng = random.new(45), counts = [0; 5]
   for _ in 0..6000 {
     draft = drafts.draw(edit rng)
-    source = "source s: S\n  passage: {draft.written_passage()}"
-    report = report_on("{source}\nquote q: {draft.written_quotation(edit rng)}\n  from: s")
-    expected = draft.expected()
-    expect report.contains("Quotations: {expected.totals}") and report.contains(expected.phrase)
+    counts[Int(compare_with_draft(draft, draft.written_quotation(edit rng)))] += 1
+  }
 
-    accusation = report.lines().filter(line => line.starts_with("    ")).map(line => copy line)
-    expect draft.fair_accusations().has(accusation)
-    counts[Int(expected)] += 1
+  expect counts.all(count => count > 200)
+}
+
+test "a quotation with an editor's brackets gets the flag and the missing words of a real fit" {
+  var rng = random.new(46), counts = [0; 5]
+  for _ in 0..6000 {
+    var draft = drafts.draw(edit rng)
+    quotation = draft.adapt_quotation(edit rng)
+    counts[Int(compare_with_draft(draft, quotation))] += 1
   }
 
   expect counts.all(count => count > 200)
@@ -332,6 +347,9 @@ const damage: List<Text> = [
   "}",
   "[[",
   "]]",
+  "[",
+  "]",
+  "[é]",
   "\\",
   "...",
   "…",
