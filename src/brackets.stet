@@ -20,10 +20,41 @@ pub fn resolve(quotation: Str) -> Text {
   text + quotation[done..]
 }
 
+// Whether the span runs from a `[` to the next `]`.
+spec fn is_pair(text: [u8], span: Span) -> Bool {
+  span.start + 2 <= span.end <= text.size
+    and text[span.start] == '['
+    and text[span.end - 1] == ']'
+    and every at in span.start..span.end - 1 { text[at] != ']' }
+}
+
 // The bytes from each `[` to the next `]`. They don't nest, and a bracket with no partner has none.
 fn pairs(text: [u8]) -> List<Span> {
+  claim every pair in result { is_pair(text, pair) }
+  claim every at in 1..result.size { result[at - 1].end <= result[at].start }
+
+  // Only a `[` with no `]` after it is left out.
+  claim every close in 0..text.size {
+    every at in 0..close {
+      if text[at] == '[' and text[close] == ']' {
+        any pair in result { pair.has(at) }
+      }
+    }
+  }
+
   var found = List<Span>(), open: Size? = none
   for at, byte in text {
+    invariant every pair in found { is_pair(text, pair) and pair.end <= (open else at) }
+    invariant if open is some(start) {
+      start < at and text[start] == '[' and every inner in start..at { text[inner] != ']' }
+    }
+
+    invariant every done in 0..(open else at) {
+      if text[done] == '[' {
+        any pair in found { pair.has(done) }
+      }
+    }
+
     if byte == '[' and open is none { open = at }
     if byte == ']' and open.take() is some(start) { found.push(Span { start, end: at + 1 }) }
   }

@@ -4,7 +4,6 @@ part names
 import ./entry { Entry }
 import ./outline { Block, Problem, has_problem_at }
 import ./quotation { Finding, is_true_finding }
-import ./words
 
 // The problems are in the order of their lines.
 pub data Notebook { entries: List<Entry>, problems: List<Problem> }
@@ -38,7 +37,7 @@ spec fn is_checked(quote: Entry, entries: [Entry]) -> Bool {
   source = entries.get(at) else return quote.finding is :unchecked
   passage = source.passage else return quote.finding is :unchecked
   if quote.finding is :unchecked { return quote.is_malformed or source.is_malformed }
-  is_true_finding(quote.finding, words.runs(quote.text), passage)
+  is_true_finding(quote.finding, quote.text, passage)
     and quote.is_malformed == (quote.finding is :absent)
 }
 

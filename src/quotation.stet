@@ -81,7 +81,7 @@ spec fn are_excerpts(texts: [Text], spans: [Span], passage: Passage) -> Bool {
 }
 
 // What each finding means, for a quotation that has these runs of words.
-pub spec fn is_true_finding(finding: Finding, quoted: [List<Text>], passage: Passage) -> Bool {
+spec fn describes(finding: Finding, quoted: [List<Text>], passage: Passage) -> Bool {
   match finding {
     :unchecked => false
     :absent => every fit: List<Span> { not fits(passage, quoted, fit) }
@@ -96,10 +96,28 @@ pub spec fn is_true_finding(finding: Finding, quoted: [List<Text>], passage: Pas
   }
 }
 
+spec fn fits_as_written(quotation: Str, passage: Passage) -> Bool {
+  any fit: List<Span> { fits(passage, words.runs(quotation), fit) }
+}
+
+pub spec fn is_true_finding(finding: Finding, quotation: Str, passage: Passage) -> Bool {
+  if fits_as_written(quotation, passage) {
+    describes(finding, words.runs(quotation), passage)
+  } else if has_words(brackets.resolve(quotation)) {
+    describes(finding, words.runs(brackets.resolve(quotation)), passage)
+  } else {
+    finding is :absent
+  }
+}
+
 // Square brackets are only read as an editor's if the quotation doesn't fit as it's written, since
 // they may be the passage's own.
 pub fn check(quotation: Str, passage: Passage) -> Finding {
   require has_words(quotation)
+  claim is_true_finding(result, quotation, passage)
+
+  // Reading the brackets never changes the finding of a quotation that fits without it.
+  claim if fits_as_written(quotation, passage) { result == compare(quotation, passage) }
 
   as_written = compare(quotation, passage)
   if as_written is not :absent { return as_written }
@@ -111,7 +129,7 @@ pub fn check(quotation: Str, passage: Passage) -> Finding {
 // Takes any square brackets as punctuation.
 fn compare(quotation: Str, passage: Passage) -> Finding {
   require has_words(quotation)
-  claim is_true_finding(result, words.runs(quotation), passage)
+  claim describes(result, words.runs(quotation), passage)
 
   quoted = words.runs(quotation)
   runs = in_numbers(quoted, passage) else return :absent

@@ -44,6 +44,20 @@ awk 'BEGIN {
 }' > in
 expect_report 1 '[ambiguous]'
 
+# A quotation of a whole book, with 100,000 changes of case and as many insertions. Then one with a
+# million brackets that have no partner.
+awk 'BEGIN {
+  n = 100000
+  print "source book: Book\n  passage:"
+  for (i = 0; i < n; i++) printf "    | Drug d%d was {never} safe for group g%d.\n", i, i
+  print "quote q:"
+  for (i = 0; i < n; i++) printf "  | [d]rug d%d was never safe for [them] g%d.\n", i, i
+  printf "  from: book\nquote r: [D]rug d7 was [always] safe "
+  for (i = 0; i < 1000000; i++) printf "["
+  print "\n  from: book"
+}' > in
+expect_report 1 'Quotations: 1 faithful, 1 flagged' 'Missing words: "never", "for group g7"'
+
 # 100,000 joined notebooks, each with a byte order mark and a half commented out field.
 LC_ALL=C awk 'BEGIN {
   for (i = 0; i < 100000; i++) {
