@@ -51,7 +51,8 @@ indented comment, such as `# page 4` or `# | trial,`, continue the line above th
 In a passage, `{…}` tags a qualifier, which governs the sentence that it's in. To make it govern less
 or more, put `[[…]]` around the statement, as in `[[It works. {That was only in mice}.]]`. These can
 nest, and a qualifier governs the nearest. A backslash makes a brace, a bracket or a backslash plain
-text. In a quotation, an ellipsis is `...`, `…`, `. . .` or `[...]`.
+text. In a quotation, an ellipsis is `...`, `…`, `. . .` or `[...]`, and other
+[square brackets](#square-brackets) mark the writer's changes.
 
 Where a sentence ends is a guess, and a wrong one can hide a flag. So use `[[…]]` if a statement has a
 stop in it, as after a rare abbreviation or in "Yahoo! Mail".
@@ -84,8 +85,9 @@ The notebook above gives this. [examples/drug.report.txt](examples/drug.report.t
   alternative is a single reference or a [group](#groups). Nothing gets evidence by way of itself.
   You're warned if the conclusion would have none without flagged quotations.
 - **A quotation** is flagged if it keeps any word of a statement and loses any word of its qualifier,
-  whether to an ellipsis or by starting late or stopping early. It's compared word by word, ignoring
-  case and punctuation. If its source has no passage, it's unchecked, and still counts as support.
+  whether to an ellipsis or an insertion, or by starting late or stopping early. It's compared word by
+  word, ignoring case and punctuation. If its source has no passage, it's unchecked, and still counts
+  as support.
 - **A quotation that fits its passage in several ways** is faithful only if none of them drops a
   qualifier. If some do and some don't, it's flagged as `[ambiguous]`. Quote more words to settle it.
 - **Problems** are listed by line. A malformed entry supports nothing, and that includes a quotation
@@ -93,6 +95,32 @@ The notebook above gives this. [examples/drug.report.txt](examples/drug.report.t
   group that it's in, but the other alternatives still count.
 
 [NOTES.md](NOTES.md) has the finer points.
+
+## Square brackets
+
+A quotation may be adapted with square brackets, and needs no ellipsis for that. If it fits its passage
+with the brackets taken as punctuation, as one that copies the passage's own `[12]` does, it's judged
+that way. In any other quotation:
+
+- **A change of case** is one letter in brackets that begins a longer word, as in `[T]he`. It's that
+  word's first letter, and the word is compared whole.
+- **An insertion** is any other text from a `[` to the next `]`, as in `[The drug] shrank tumors` or
+  `childern [sic]`, even if it touches a word or crosses a `|` line. It's the writer's own, and isn't
+  looked for in the passage. It may replace any number of the passage's words at that place, or none.
+- `[...]` is an ellipsis, and a bracket with no partner is punctuation.
+
+The quotation is malformed if it still doesn't fit, or has no words outside its insertions. The report
+shows it as it's written. Replaced words count as missing, so replacing a qualifier drops it. Given the
+passage `It was {never} toxic.`, "[The drug] was never toxic" is faithful, but this isn't:
+
+    FLAGGED: quote mild (line 3): [The drug] was [rarely] toxic.
+      It drops a qualifier from the passage of trial.
+        Statement: "It was never toxic"
+          Dropped qualifier: "never"
+          Missing words: "It", "never"
+
+**The program can't tell whether the writer's own words are fair.** Given `It was safe.`, "It was [not]
+safe" counts as faithful, so read each insertion yourself.
 
 ## Groups
 
@@ -184,11 +212,17 @@ The proofs cover every run that doesn't crash, and take Stet's libraries at thei
   with its own source's passage, if that source is well-formed and has one. It's faithful exactly when
   it fits and no fit drops a qualifier, flagged exactly when some fit drops one, and malformed if none
   fits. A flag has the statements, the dropped qualifiers and the missing words of one real fit.
+- Proved of square brackets: a quotation that fits with them taken as punctuation gets just the finding
+  of that reading. Any other is judged as above once its brackets are rewritten, so it only fits if all
+  the words that are left are in the passage, in their order, and it's malformed if none is left. The
+  brackets that are paired run from a `[` to the next `]`, and no `[` with a `]` after it is missed.
 - Proved of the steps before that: a quotation is divided at the ellipses that are found, and loses no
   word. Each tag that's found becomes a qualifier of just the words that it touches, which governs
   those in its brackets, or else its sentence.
 - Only tested: what counts as a word, as the same word, as an ellipsis or as a sentence's end; finding
-  the tags and handing them on; which fit is shown; and whether a flag is `[ambiguous]`.
+  the tags and handing them on; which fit is shown; and whether a flag is `[ambiguous]`. Also telling a
+  change of case from an insertion, and that rewriting the brackets leaves just the words outside the
+  insertions, with an ellipsis for each insertion.
 
 **The report**
 - Proved: the lines of every verdict, flag and problem are handed over to be printed, and then those
