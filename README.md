@@ -203,8 +203,8 @@ The proofs cover every run that doesn't crash, and take Stet's libraries at thei
   library finds. A wrong one would crash the program, and never be shown.
 - Only tested: that the check passes, and that the loop is the nearest and the shortest, on every graph
   of four nodes. Also which alternative an argument uses, how it's divided into lines, that the chain
-  to a premise is the shortest, every tie, the "Way in" line, and that a notebook without groups gets
-  the report that it did before them. The trace is only tested, apart from a proof that the members
+  to a premise is the shortest, every tie, the "Way in" line, and that groups make no difference to the
+  report of a notebook that has none. The trace is only tested, apart from a proof that the members
   picked for `[lacks …]` are just those that lack evidence.
 
 **Quotations**
