@@ -179,58 +179,71 @@ That gives these verdicts.
 
 The proofs cover every run that doesn't crash, and take Stet's libraries at their word.
 
+Two jobs are only tested, and every rule below depends on them:
+- **Reading the notebook's lines:** numbering them, telling which entry each belongs to, and reading
+  their kinds, names, texts, references and groups.
+- **Writing the report's lines:** their wording, the names and texts in them, their order, and that
+  each is printed, with no others.
+
 **Entries and references**
-- Proved, once the lines are grouped under their headings: each group gives a well-formed entry, or a
-  problem at one of its own lines. Only a source that says `firsthand` is firsthand. Entries that share
-  a name are all malformed. Each reference that's read leads to an entry of that name and of a kind
-  that's allowed there. Or else no well-formed entry is one, and there's a problem at its line. An entry
-  in which a commented-out field's `|` lines were found is malformed, with a problem where they begin.
-- Only tested: numbering and grouping the lines, which includes finding those `|` lines and leaving
-  them unread. Also reading kinds, names, texts, references and their groups from the lines, that a
-  source which says `firsthand` is taken as such, which other mistakes make an entry malformed, that a
-  good entry is accepted, and a problem's wording.
+- Proved:
+  - Each entry is well-formed, or gets a problem at one of its own lines.
+  - Only a source that says `firsthand` is firsthand.
+  - Entries that share a name are all malformed.
+  - A reference leads to an entry of that name, and of a kind that's allowed there. If it leads
+    nowhere, no well-formed entry fits it, and there's a problem at its line.
+  - If a commented-out field's `|` lines are found, their entry is malformed, with a problem where they
+    begin.
+- Only tested: finding those `|` lines and leaving them unread, which other mistakes make an entry
+  malformed, that a good entry is accepted, and that a source which says `firsthand` is taken as such.
 
 **Conclusions**
-- Proved, of the entries and groups that were read: a conclusion stands exactly when it has evidence,
-  and gets the warning exactly when it would have none without flagged quotations. The argument that's
-  put into words uses whole alternatives of well-formed entries, and leads every member to firsthand
-  sources, never by way of itself. It has no flagged quotation unless there's the warning.
-- Proved of a rejected conclusion, following only well-formed entries that lack evidence: it's said to
-  need a premise exactly when it has or reaches a group. That premise lacks evidence, and is a member
-  of a group at the end of the chain that's shown. It's shown a loop exactly when it leads into one,
-  and that's a loop which it leads into.
-- Checked on every call: the proof about loops rests on a check of each link in the loop, which a
-  library finds. A wrong one would crash the program, and never be shown.
-- Only tested: that the check passes, and that the loop is the nearest and the shortest, on every graph
-  of four nodes. Also which alternative an argument uses, how it's divided into lines, that the chain
-  to a premise is the shortest, every tie, the "Way in" line, and that groups make no difference to the
-  report of a notebook that has none. The trace is only tested, apart from a proof that the members
-  picked for `[lacks …]` are just those that lack evidence.
+- Proved:
+  - A conclusion stands exactly when it has evidence. It's then warned exactly when it would have none
+    without flagged quotations.
+  - Its argument uses whole alternatives of well-formed entries, and leads every member to firsthand
+    sources, never by way of itself. It has no flagged quotation unless there's the warning.
+- Proved of a rejected conclusion, following only well-formed entries that lack evidence:
+  - It's said to need a premise exactly when it has or reaches a group. That premise lacks evidence,
+    and is a member of a group at the end of the chain that's shown.
+  - It's shown a loop exactly when it leads into one.
+- Checked on every call: that the loop is really in the notebook. A library finds it, and a wrong one
+  would crash the program before it was shown.
+- Only tested: that this check passes, which argument, chain or loop is chosen when there are several,
+  the "Way in" line, and that groups make no difference to the report of a notebook that has none. So is
+  the trace, except that the members picked for `[lacks …]` are proved to be just those that lack evidence.
 
 **Quotations**
-- Proved, once the text is split into words and the tags are found: a well-formed quotation is compared
-  with its own source's passage, if that source is well-formed and has one. It's faithful exactly when
-  it fits and no fit drops a qualifier, flagged exactly when some fit drops one, and malformed if none
-  fits. A flag has the statements, the dropped qualifiers and the missing words of one real fit.
-- Proved of square brackets: a quotation that fits with them taken as punctuation gets just the finding
-  of that reading. Any other is judged as above once its brackets are rewritten, so it only fits if all
-  the words that are left are in the passage, in their order, and it's malformed if none is left. The
-  brackets that are paired run from a `[` to the next `]`, and no `[` with a `]` after it is missed.
-- Proved of the steps before that: a quotation is divided at the ellipses that are found, and loses no
-  word. Each tag that's found becomes a qualifier of just the words that it touches, which governs
-  those in its brackets, or else its sentence.
-- Only tested: what counts as a word, as the same word, as an ellipsis or as a sentence's end; finding
-  the tags and handing them on; which fit is shown; and whether a flag is `[ambiguous]`. Also telling a
-  change of case from an insertion, and that rewriting the brackets leaves just the words outside the
-  insertions, with an ellipsis for each insertion.
+- Proved, once the text is split into words and the tags are found:
+  - A well-formed quotation is compared with its own source's passage, if that source is well-formed
+    and has one.
+  - It fits exactly when all of its words are in the passage, in their order, with none of the
+    passage's between them except at an ellipsis.
+  - It's faithful if it fits and no fit drops a qualifier, flagged if some fit drops one, and malformed
+    if it doesn't fit.
+  - A flag has the statements, the dropped qualifiers and the missing words of one real fit.
+  - A tag becomes a qualifier of just the words that it touches. That governs the words in its `[[…]]`,
+    or else its sentence.
+- Proved of square brackets:
+  - A quotation that fits with them taken as punctuation is judged just that way.
+  - Any other is rewritten, and then judged as above. It's malformed if no word is left.
+- Only tested:
+  - That rewriting, which takes the brackets off a change of case, puts an ellipsis for each insertion,
+    and keeps every other word. So where an editor's brackets are read, it's only tested that the other
+    words must be in the passage, and that replacing a qualifier is flagged.
+  - What counts as a word or a number, as the same word, as an ellipsis or as a sentence's end. A
+    mistake there can pass a misquotation, and [REVIEWS.md](REVIEWS.md) has examples.
+  - Finding the tags, and passing their qualifiers to the comparison.
+  - Which fit is shown, and whether a flag is `[ambiguous]`.
 
 **The report**
-- Proved: the lines of every verdict, flag and problem are handed over to be printed, and then those
-  of the totals, which count them rightly. The exit code is 0 or 1 as described above, unless the
-  command line ends the run, the notebook can't be read (2) or the report can't be written (3). A
-  report has no control character or direction mark, apart from line ends.
-- Only tested: the wording of the lines, the loop that prints them, their order, that there are no
-  others, and that a line with a control character keeps the rest of its text. Also that damaged
+- Proved:
+  - Every verdict, flag and problem is passed on to be printed. So are the totals, which count them
+    rightly.
+  - The exit code is 0 or 1 as described above, unless the command line ends the run, the notebook
+    can't be read (2) or the report can't be written (3).
+  - A report has no control character or direction mark, apart from line ends.
+- Only tested: that a line with a control character keeps the rest of its text. Also that damaged
   notebooks, and ones with 200,000 sources, 100,000 groups or a book for a passage, get a report with
   no crash.
 
