@@ -27,6 +27,7 @@
 11. A quotation that fits its passage with its square brackets taken as punctuation gets the finding
     of that reading, as it did before an editor's brackets were read.
 12. A quotation only fits if all of its words outside its insertions are in the passage, in their order.
+13. A quotation never fits by losing or adding a number's sign or decimals.
 
 ## Other rules
 - Keywords and names are compared without regard to case. All kinds of entry share one set of names,
@@ -68,6 +69,12 @@
   it. A symbol such as `<` or `%` is a word, and so is each letter of a script that has no spaces.
 - A typeset dash or apostrophe, such as `–`, `−` or `ʼ`, matches a typed one. A dash just before a
   number is its sign, unless it's an em dash, is doubled, or follows a word, `%`, `‰`, `°` or `)`.
+- So is a dash before a number's currency symbol, as in `-$5`, `-US$5` or `-€ 5`, and all of that is one
+  word. A `+` is a word by itself, and a currency's name, as in `-USD 5`, isn't a symbol.
+- Between digits of any script, `.`, `·`, `．` and `٫` are the same decimal point, and a `,` is part of the
+  number too. Only `.` can begin a number, as in `.5`. `％` matches `%`, but `５` doesn't match `5`.
+- An ellipsis's third dot is never a decimal point. Dots are counted from the left, so `. . . .5` is an
+  ellipsis and `.5`. A dot that touches the one before it isn't a decimal point either.
 - A qualifier that's cut off at either end of a quotation is dropped, even with no ellipsis there.
 - Keeping one word of a statement counts as keeping it, and losing one word of a qualifier as dropping it.
 - Only whole words can be skipped. Given `It did{n't} work`, "It did ... work" is malformed, as not

@@ -160,7 +160,7 @@ const scripts: List<(Text, Text)> = [("0", "5"), ("０", "５"), ("٠", "٥"), (
 
 fn Amount.written(self, currency: Str, script: (Text, Text), edit rng: Rng) -> Text {
   sign = if @is_negative { pick(["-", "−", "–", "－", "−\u{2060}"], edit rng) } else { "" }
-  point = if @whole.is_empty() { "." } else { pick([".", "·", "．", "٫"], edit rng) }
+  point = if @whole.is_empty() { "." } else { pick([".", "·", "．", "٫", ".\u{200b}"], edit rng) }
   digits = if @decimals.is_empty() { copy @whole } else { "{@whole}{point}{@decimals}" }
   "{sign}{currency}{digits.replace("0", script.0).replace("5", script.1)}"
 }

@@ -23,7 +23,7 @@ pub fn split(text: Str) -> List<Word> {
   claim are_in_order(result)
 
   chars = text.char_list()
-  var spans = List<Span>(), previous = Role.ignored, start = 0
+  var spans = List<Span>(), previous = Role.ignored, start = 0, number_start: Size = 0
   for at, c in chars {
     invariant every later in 0..spans.size {
       spans[later].start < spans[later].end <= start
@@ -31,7 +31,10 @@ pub fn split(text: Str) -> List<Word> {
     }
 
     end = start + c.utf8_size()
-    role = role_at(chars, at)
+
+    // A number's word reaches back to its sign, over any currency symbol.
+    if signed_number_at(chars, at) is some(found) { number_start = found }
+    role = if at < number_start { Role.joining } else { role_at(chars, at) }
     match (previous, role) {
       (_, :ignored) | (:ignored, :accent) => {}
       (:joining, :joining) | (_, :accent) => spans[spans.size - 1].end = end
@@ -45,11 +48,13 @@ pub fn split(text: Str) -> List<Word> {
   spans.map(bytes => Word { bytes, key: key_of(text[bytes.start..bytes.end]) })
 }
 
-// The character that a keyboard has for each dash or apostrophe that a typesetter might use.
+// The character that a keyboard has for each mark that a typesetter might use.
 table as_typed(c: Char) -> Char {
   '\u{2010}'..='\u{2013}' or '−' or '﹣' or '－' => '-'
   '’' or '‘' or 'ʼ' or '´' or '`' or '′' or '＇' => '\''
-  else => c
+  '·' or '．' or '٫' => '.'
+  '％'               => '%'
+  else               => c
 }
 
 fn role_at(chars: [Char], at: Size) -> Role {
@@ -67,7 +72,7 @@ fn role_of(c: Char) -> Role {
     :nonspacing_mark | :spacing_mark | :enclosing_mark => :accent
     :math_symbol | :currency_symbol | :other_symbol => :alone
     :decimal_number | :letter_number | :other_number => :joining
-    _ if c is '%' | '‰' => :alone
+    _ if as_typed(c) is '%' | '‰' => :alone
     _ if not unicode.is_letter(c) => :ignored
     else => if is_written_without_spaces(c) { :alone } else { :joining }
   }
@@ -77,27 +82,68 @@ fn is_written_without_spaces(c: Char) -> Bool {
   unicode.script(c) is :han | :hiragana | :katakana | :thai | :lao | :khmer | :myanmar
 }
 
-// Punctuation that changes what a word means, so that "can" isn't found in "can't", nor 5 in 2.5,
-// .5 or -5.
+// These two pass over accents and invisible characters. The ends of the text act like spaces.
+fn char_before(chars: [Char], at: Size) -> Char {
+  chars[..at].last_where(c => role_of(c) is not :accent) else ' '
+}
+
+fn position_after(chars: [Char], at: Size) -> Size {
+  skip(chars, at + 1, c => role_of(c) is :accent)
+}
+
+fn skip(chars: [Char], from: Size, is_skipped: fn(Char) -> Bool) -> Size {
+  var at = from
+  while at < chars.size and is_skipped(chars[at]) { at += 1 }
+  at
+}
+
+fn char_at(chars: [Char], at: Size) -> Char { chars.get(at) else ' ' }
+
+// Punctuation that changes what a word means, so that "can" isn't found in "can't", nor 5 in 2.5
+// or .5.
 fn is_inner_punctuation(chars: [Char], at: Size) -> Bool {
   mark = as_typed(chars[at])
-  if mark is not '\'' | ',' | '.' | '-' { return false }
+  if mark is not '\'' | ',' | '.' { return false }
 
-  // The ends of the text act like spaces.
-  before = chars[..at].last_where(c => role_of(c) is not :accent) else ' '
-  after = chars.get(at + 1) else ' '
-  match mark {
-    '\'' => role_of(before) is :joining and unicode.is_letter(as_typed(after))
-    ',' => before.is_digit() and after.is_digit()
-    '.' => after.is_digit() and before != '.' and not unicode.is_letter(before)
-    else => (after.is_digit() or after == '.' and is_inner_punctuation(chars, at + 1))
-      and not can_be_hyphenated(before)
-      and before != chars[at]
+  before = char_before(chars, at)
+  if mark == '\'' {
+    return role_of(before) is :joining and unicode.is_letter(as_typed(char_at(chars, at + 1)))
   }
+
+  if not unicode.is_digit(char_at(chars, position_after(chars, at))) { return false }
+  unicode.is_digit(before)
+    or (chars[at] == '.' and not unicode.is_letter(before) and not ends_ellipsis(chars, at))
+}
+
+// Whether this period touches another, or is the third of ". . .". The fourth of "... .5" isn't.
+fn ends_ellipsis(chars: [Char], at: Size) -> Bool {
+  start = chars[..at].find_last_where(c => c is not '.' | ' ') else 0
+  char_before(chars, at) == '.' or chars[start..at].count(c => c == '.') % 3 == 2
+}
+
+// If a number's sign is at `at`, returns where the number itself begins. A currency symbol may come
+// between them, as in "-$5" or "-R$ 5".
+fn signed_number_at(chars: [Char], at: Size) -> Size? {
+  if as_typed(chars[at]) != '-' { return none }
+  before = char_before(chars, at)
+  if can_be_hyphenated(before) or before == chars[at] { return none }
+
+  var start = position_after(chars, at)
+  symbol = skip(chars, start, c => c is 'A'..='Z' | 'a'..='z')
+  if unicode.category(char_at(chars, symbol)) is :currency_symbol {
+    start = skip(chars, symbol + 1, c => c == ' ' or role_of(c) is :accent)
+  }
+
+  first = char_at(chars, start)
+  is_number = unicode.category(first) is :decimal_number | :other_number
+    or (first == '.' and is_inner_punctuation(chars, start))
+  if is_number { start } else { none }
 }
 
 // Whether a dash after this is a hyphen, as in "3-4", "10%-20%" or "(IL)-6", and not a sign.
-fn can_be_hyphenated(c: Char) -> Bool { role_of(c) is :joining or c is '%' | '‰' | '°' | ')' }
+fn can_be_hyphenated(c: Char) -> Bool {
+  role_of(c) is :joining or as_typed(c) is '%' | '‰' | '°' | ')'
+}
 
 // Whether `middle` is one letter, which begins a longer word when the three are written together.
 pub fn is_first_letter(before: Str, middle: Str, after: Str) -> Bool {
@@ -118,7 +164,7 @@ fn joins(chars: [Char], at: Int) -> Bool { 0 <= at < chars.size and role_at(char
 fn key_of(word: Str) -> Text {
   var plain = ""
   for c in word.chars {
-    if not unicode.is_default_ignorable(c) { plain.push_char(as_typed(c)) }
+    if c != ' ' and not unicode.is_default_ignorable(c) { plain.push_char(as_typed(c)) }
   }
 
   unicode.name_key(plain)

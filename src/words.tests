@@ -83,3 +83,17 @@ test "a minus sign is still a symbol by itself, and a sign after a range's dash"
   expect keys("HER2− at 3 − 2") == "her2|-|at|3|-|2"
   expect keys("−9{each("–", "-")}−5") == "-9|-5"
 }
+
+test "a sign joins a currency symbol to its number, and a range's dash doesn't" {
+  expect keys("-$5, −€.5, -R$ 5 or -½") == "-$5|-€.5|-r$5|or|-½"
+  expect keys("$5{each("-", "–")}$10, 5％-9％") == "$|5|$|10|5|%|9|%"
+  expect keys("-$ or -US, --$5") == "$|or|us|$|5"
+}
+
+test "only a period is a decimal point where no digit comes before it" {
+  expect keys("col·lecció ·5 した．５ ٠,٥") == "col|lecció|5|し|た|５|٠,٥"
+}
+
+test "the dot after a whole ellipsis is a decimal point, if a space parts them" {
+  expect sketch_runs("p {each("...", ". . .", "…")} .05") == "p|.05"
+}
