@@ -844,3 +844,52 @@ test "a sign before a currency symbol can't be lost, and an ellipsis adds no dec
     expect run_command("notes.txt") == CommandResult { exit_code: 1, stdout }
   })
 }
+
+test "a commented-out heading ends the entry above, even if it's indented" with scenarios {
+  input = """
+    source blog: Wellness Daily
+     # source trial: Ruiz (2021)
+      firsthand
+    conclusion cure: It cures.
+      rests on: blog
+    source lab: Lab book
+      # source: page 4
+      # quote this one: later
+      firsthand
+    conclusion safe: It is safe.
+      rests on: lab
+    conclusion cheap: It is cheap.
+      rests on: blog
+      ## CLAIM  old : It was cheap.
+      rests on: lab
+
+    """
+  stdout = """
+    REJECTED: conclusion cure (line 4): It cures.
+      It reaches no firsthand evidence.
+      Trace:
+        rests on source blog (line 1) [dead end]: Wellness Daily
+
+    STANDS: conclusion safe (line 10): It is safe.
+      It reaches firsthand evidence: safe -> lab
+      Trace:
+        rests on source lab (line 6) [firsthand]: Lab book
+
+    REJECTED: conclusion cheap (line 12): It is cheap.
+      It reaches no firsthand evidence.
+      Trace:
+        rests on source blog (line 1) [dead end]: Wellness Daily
+
+    PROBLEM: line 3: this line isn't part of any entry (a comment at the margin, or a commented-out heading, ends the one above)
+    PROBLEM: line 15: this line isn't part of any entry (a comment at the margin, or a commented-out heading, ends the one above)
+
+    Conclusions: 1 standing, 2 rejected
+    Quotations: 0 faithful, 0 flagged, 0 unchecked
+    Problems: 2
+
+    """
+  with_tool(() => {
+    write_file("notes.txt", input)
+    expect run_command("notes.txt") == CommandResult { exit_code: 1, stdout }
+  })
+}
