@@ -1,4 +1,5 @@
-import random
+import random { Rng }
+import ./passage { Passage }
 
 fn Notebook.messages(self) -> List<Text> {
   @problems.map(problem => "{problem.line}: {problem.message}")
@@ -131,4 +132,39 @@ test "a notebook reads as if comments and leftover lines were blank, and the lat
   }
 
   expect reported >= 500
+}
+
+// What an entry says, whatever its references lead to.
+fn Entry.own_fields(self) -> (Int, Bool, List<Text>, Passage?) {
+  (@line, @is_firsthand, @references.map(reference => copy reference.name), @passage)
+}
+
+fn draw_spaces(edit rng: Rng) -> Text {
+  List.filled_by(rng.below(3), _ => [" ", "\t", "\u{a0}"][rng.below(3)]).join("")
+}
+
+test "commenting out a heading, however it's indented, gives no other entry its fields" {
+  var rng = random.new(27), withdrawn = 0
+  for _ in 0..3000 {
+    rows = List.filled_by(1 + rng.below(16), _ => Row.all[rng.below(Row.all.size)])
+    at = rows.find_last_where(row => row.role is :heading) else continue
+    var lines = List.filled_by(rows.size, each => rows[each].text.replace("?", "{each + 1}"))
+    others = parse(lines.join("\n")).entries.filter(each => each.line != at + 1)
+
+    kind = ["source", "Quote", "CLAIM", "conclusion"][rng.below(4)]
+    name = ["n", "Müller-2.b_", "药"][rng.below(3)]
+    rest = ["", " S", "a: b # c"][rng.below(3)]
+    marks = List.filled_by(1 + rng.below(3), _ => "#{draw_spaces(edit rng)}").join("")
+    lines[at] = "{marks}{kind} {draw_spaces(edit rng)}{name}{draw_spaces(edit rng)}:{rest}"
+    at_margin = parse(lines.join("\n"))
+    lines[at] = draw_spaces(edit rng) + lines[at]
+    input = lines.join("\n")
+    found = parse(input)
+    expect (input, found.entries.map(each => each.own_fields()))
+      == (input, others.map(each => each.own_fields()))
+    expect (input, found) == (input, at_margin)
+    withdrawn += 1
+  }
+
+  expect withdrawn >= 1500
 }
