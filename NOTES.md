@@ -28,6 +28,7 @@
     of that reading, as it did before an editor's brackets were read.
 12. A quotation only fits if all of its words outside its insertions are in the passage, in their order.
 13. A quotation never fits by losing or adding a number's sign or decimals.
+14. Indenting a commented-out heading makes no difference to my report.
 
 ## Other rules
 - Keywords and names are compared without regard to case. All kinds of entry share one set of names,
@@ -35,7 +36,7 @@
 - `cites` and `rests on` may be repeated. Repeating any other field makes the entry malformed.
 - A `+` that lacks a name on either side counts as a bad name at its own line, and the names around it
   are still looked up. So `a +` and then `| + b` is a problem at the first of the two lines.
-- A group crosses a `|` line that has nothing on it, as it does a blank line or an indented comment.
+- A group crosses a `|` line that has nothing on it, as it does a blank line or an ordinary indented comment.
 - A name that's repeated in a group is shown each time, and `a + a` is a group.
 - A member is spelled as in its entry's heading, or as it's written if it's unknown.
 - A `cites` or a `from` that names anything but a source is treated like an unknown reference.
@@ -43,6 +44,8 @@
 - Several byte order marks in a row are ignored like one. A line that has nothing else is blank, and
   keeps its number. A mark anywhere else, even just after a line's indentation, is part of the text.
 - Blank lines don't end an entry. A comment at the margin does, so indent one that's inside an entry.
+- A commented-out heading needs a well-formed name. So an indented `# source O'Neil: A paper` is an
+  ordinary comment, and the fields below it go to the entry above.
 - A stray line at the margin is reported, and doesn't make the entry above it malformed. A passage that
   it cuts short is used as it stands.
 - A comment's leading `#` marks may have spaces between them, so `# # cites: a` is a commented-out field.

@@ -41,11 +41,16 @@ line is ignored, so you can join notebooks that begin with one.
 | `quote` | `from: SOURCE` |
 | `claim`, `conclusion` | `rests on: NAME, …`, which may name entries of any kind, and [groups](#groups) such as `NAME + NAME` |
 
+A comment is a *commented-out heading* if taking away its leading `#` marks would leave a kind, a name
+and a colon, in any case or spacing, whatever follows. Even indented, it ends the entry above, as any
+comment at the margin does. So the fields of a withdrawn entry belong to no other, and each one that
+you leave is a problem. `# source: page 4` has no name, so it's an ordinary comment.
+
 To withdraw a `rests on`, `cites` or `passage`, comment out its `|` lines too. An indented comment is a
 *commented-out field* if taking away its leading `#` marks would leave one of those three, with its
 colon, in any case or spacing and in any kind of entry. The `|` lines after it, up to the next field or
 the entry's end, aren't read, even past blank lines and other indented comments. They make the entry
-malformed, with a problem at the first of them. The rule goes no further: `|` lines after any other
+malformed, with a problem at the first of them. The rule goes no further: `|` lines after an ordinary
 indented comment, such as `# page 4` or `# | trial,`, continue the line above the comment.
 
 In a passage, `{…}` tags a qualifier, which governs the sentence that it's in. To make it govern less

@@ -98,7 +98,8 @@ pub fn parse(block: Block, edit problems: List<Problem>) -> Entry? {
   }
 
   heading = block.heading else {
-    message = "this line isn't part of any entry (a comment at the margin ends the one above)"
+    message = "this line isn't part of any entry "
+      + "(a comment at the margin, or a commented-out heading, ends the one above)"
     for item in block.fields { problems.push(Problem { line: item.first.number, message }) }
     return none
   }
@@ -133,6 +134,12 @@ pub fn parse(block: Block, edit problems: List<Problem>) -> Entry? {
   }
 
   entry
+}
+
+// Whether it begins with a kind, a name and a colon, whatever follows.
+pub fn is_heading(item: Item) -> Bool {
+  _ = parse_heading(item) catch _ { return false }
+  item.first.text.has(':')
 }
 
 fn parse_heading(heading: Item) -> Entry {

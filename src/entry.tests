@@ -126,7 +126,13 @@ test "a bar after any other indented comment continues the line above that" {
     "# cites #: x",
     "# from: x",
     "# firsthand",
-    "# source x: X",
+    "# source x",
+    "# source: page 4",
+    "# sourcex: X",
+    "# sources x: X",
+    "# quote this one: later",
+    "# claim x/y: X",
+    "# old source x: X",
   )
   expect well_formed("claim a: A\n  rests on: b,\n  {comment}\n  | c").references.size == 2
 }

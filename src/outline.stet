@@ -1,5 +1,7 @@
-// Groups a notebook's lines by their layout. It only reads a comment, to see if that was a field.
+// Groups a notebook's lines by their layout. It only reads a comment, to see if that was a field or
+// a heading.
 import unicode
+import ./entry
 
 // The text is trimmed, and has single spaces between its words.
 pub data Line { number: Int, text: Text, is_utf8: Bool = true }
@@ -87,8 +89,12 @@ fn split_lines(input: [u8]) -> List<[u8]> {
 
 const comment_marks = ascii_set("# ")
 
+fn uncommented(comment: Line) -> Item {
+  Item { first: Line { ..comment, text: comment.text.trim_start_chars(comment_marks) } }
+}
+
 fn is_commented_out_field(comment: Line) -> Bool {
-  item = Item { first: Line { ..comment, text: comment.text.trim_start_chars(comment_marks) } }
+  item = uncommented(comment)
   (label, value) = item.cut_label()
   value is not none
     and ["rests on", "cites", "passage"].any(each => each.equals_no_case_ascii(label))
@@ -117,9 +123,9 @@ pub fn blocks(input: [u8]) -> List<Block> {
         }
         :leftover => {}
       }
-    } else if not is_indented {
-      // A comment ends the block too. Otherwise commenting out a source's heading would pass its
-      // `firsthand` to the source above.
+    } else if not is_indented or (is_comment and entry.is_heading(uncommented(line))) {
+      // Such a comment ends the block too. Otherwise commenting out a source's heading would pass
+      // its `firsthand` to the source above.
       found.push(block)
       block = Block { heading: if is_comment { none } else { Item { first: line } } }
       above = :item

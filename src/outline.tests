@@ -19,6 +19,11 @@ test "a comment at the margin ends a block, and an indented one doesn't" {
   expect sketch("a\n  # note\n  b\n# c\n  d") == ["1 a < 3 b", "- < 5 d"]
 }
 
+test "a commented-out heading ends a block, and a commented-out field's lines" {
+  expect sketch("a\n  # cites: b\n  # source c: C\n  | d\n  e") == ["1 a", "- < 4 d < 5 e"]
+  expect sketch(concat(["a\n  # source c: ", [u8(0xff)], "\n  d"])) == ["1 a", "- < 3 d"]
+}
+
 test "lines with nothing above them make a block with no heading" {
   expect sketch("  a\n  b\nc") == ["- < 1 a < 2 b", "3 c"]
   expect sketch("| a") == ["- < 1 a"]
