@@ -893,3 +893,41 @@ test "a commented-out heading ends the entry above, even if it's indented" with 
     expect run_command("notes.txt") == CommandResult { exit_code: 1, stdout }
   })
 }
+
+test "a word that begins with a dot hides no flag" with scenarios {
+  input = """
+    source audit: A paper
+      passage: There is \{no} evidence that .NET is insecure. We still use it.
+    quote weak: .NET is insecure
+      from: audit
+    quote used: We still use it.
+      from: audit
+    source alert: A paper
+      passage: The bug is exploitable in .NET \{only with physical access}.
+    quote open: The bug is exploitable
+      from: alert
+
+    """
+  stdout = """
+    FLAGGED: quote weak (line 3): .NET is insecure
+      It drops a qualifier from the passage of audit.
+        Statement: "There is no evidence that .NET is insecure"
+          Dropped qualifier: "no"
+          Missing words: "There is no evidence that"
+
+    FLAGGED: quote open (line 9): The bug is exploitable
+      It drops a qualifier from the passage of alert.
+        Statement: "The bug is exploitable in .NET only with physical access"
+          Dropped qualifier: "only with physical access"
+          Missing words: "in .NET only with physical access"
+
+    Conclusions: 0 standing, 0 rejected
+    Quotations: 1 faithful, 2 flagged, 0 unchecked
+    Problems: 0
+
+    """
+  with_tool(() => {
+    write_file("notes.txt", input)
+    expect run_command("notes.txt") == CommandResult { exit_code: 1, stdout }
+  })
+}
