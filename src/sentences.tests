@@ -85,15 +85,19 @@ fn draw_aside(pairs: [(Text, Text)], edit rng: Rng) -> Text {
   enclose(text, pairs, edit rng)
 }
 
+// A name that begins with a stop.
+fn dotted(edit rng: Rng) -> Text { pick([".NET", "!Kung", "?Query", "(.NET)"], edit rng) }
+
 fn draw_sentence(edit rng: Rng) -> Text {
-  var text = "It"
+  var text = if rng.below(8) == 0 { ".NET" } else { "It" }
   if rng.below(4) == 0 { text = enclose("Safe!", quotation_marks, edit rng) + " Lee" }
   for _ in 0..rng.below(4) {
-    text.add(match rng.below(5) {
+    text.add(match rng.below(6) {
       0 => " {draw_aside(brackets + quotation_marks, edit rng)} Lee"
       1 => " min. {draw_aside(brackets, edit rng)}{pick([" only", ", Lee", "; Lee"], edit rng)}"
       2 => " {enclose(pick(["sic!", "Safe?", "Safe。"], edit rng), brackets + quotation_marks, edit rng)} Lee"
       3 => " {pick(["Drs", "Messrs", "Hon", "Sept", "Tab", "Exp", "sp", "subsp"], edit rng)}. Lee"
+      4 => " {pick(["", "{draw_aside(quotation_marks, edit rng)} "], edit rng)}{dotted(edit rng)}"
       else => " worked"
     })
   }
@@ -113,5 +117,23 @@ test "a passage is divided into the sentences that it was made of, whatever is i
     var text = written.join(" ")
     if rng.below(4) == 0 { text = enclose(text, quotation_marks, edit rng) }
     expect sizes(text) == written.map(sentence => Int(words.split(sentence).size))
+  }
+}
+
+// Every text of up to four of these, in any order.
+fn short_gaps(marks: [Text]) -> List<Text> {
+  var gaps: List<Text> = [""]
+  for _ in 0..4 {
+    gaps = [""] + gaps.flat_map(gap => marks.map(mark => gap + mark))
+  }
+
+  gaps
+}
+
+test "between any two words, a stop only ends a sentence if a space comes after it" {
+  for gap in short_gaps([" ", ".", "!", "?", "(", "—", "/", "*"]) {
+    text = "It runs{gap}NET well"
+    stop = gap.find_in(ascii_set(".!?")) else gap.size
+    if not gap[stop..].has(' ') { expect (text, sizes(text).size) == (text, 1) }
   }
 }
