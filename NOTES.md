@@ -59,8 +59,9 @@
   others, or a `[[statement]]` has no qualifier of its own. Its quotations are then unchecked.
 - A tag on a part of a word, as in `{un}safe`, covers the whole word.
 - A sentence ends at `.`, `!` or `?` before a space and a letter that isn't in lower case, except after
-  a single letter or a common English abbreviation. The stops of Chinese, Japanese, Hindi and Arabic
-  end one too. Where that guess is wrong, `[[…]]` overrides it.
+  a single letter or a common English abbreviation. The space has to come between the stop and the next
+  word, so the dot of `.NET` ends none. The stops of Chinese, Japanese, Hindi and Arabic end one too.
+  Where that guess is wrong, `[[…]]` overrides it.
 - A wrong guess can hide a flag: given `It is {not} Yahoo! Mail that is safe`, "Mail that is safe"
   passes. An unknown abbreviation, such as `bzw.`, does the same. A sentence end that's missed, as in
   `toxic.[1] All`, `toxic. 40 mice` or `compound X. It`, costs a needless flag.

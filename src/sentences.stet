@@ -111,8 +111,11 @@ fn follows_stop(text: Str, all: [Word], at: Size) -> Bool {
 // These stops have no other use, and need no space or capital after them.
 fn has_sure_stop(gap: Str) -> Bool { gap.char_list().any(c => c is '。' | '！' | '？' | '।') }
 
+// What comes after the last space belongs to the next word, as the dot of ".NET" does.
 fn has_stop(gap: Str) -> Bool {
-  has_sure_stop(gap) or gap.char_list().any(c => c is '.' | '!' | '?' | '؟')
+  has_sure_stop(gap)
+    or gap.contains("؟")
+    or gap.cut_last(' ').0.char_list().any(c => c is '.' | '!' | '?')
 }
 
 fn ends_by_closing(gap: Str) -> Bool {
