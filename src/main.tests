@@ -931,3 +931,109 @@ test "a word that begins with a dot hides no flag" with scenarios {
     expect run_command("notes.txt") == CommandResult { exit_code: 1, stdout }
   })
 }
+
+test "a quoted title hides no flag, whatever comes after it" with scenarios {
+  input = """
+    source s1: A paper
+      passage: There is \{no} evidence that "Got Milk?" — America's campaign — raised sales.
+    quote q1: sales
+      from: s1
+    source s2: A paper
+      passage: There is \{no} evidence that "Got Milk?" (Goodby 1993) TV ads raised sales.
+    quote q2: sales
+      from: s2
+    source s3: A paper
+      passage: There is \{no} evidence that "Stop! Think!"—the campaign— raised sales.
+    quote q3: sales
+      from: s3
+    source s4: A paper
+      passage: There is \{no} evidence that "... stop! Think" raised sales.
+    quote q4: sales
+      from: s4
+
+    """
+  stdout = """
+    FLAGGED: quote q1 (line 3): sales
+      It drops a qualifier from the passage of s1.
+        Statement: "There is no evidence that "Got Milk?" — America's campaign — raised sales"
+          Dropped qualifier: "no"
+          Missing words: "There is no evidence that "Got Milk?" — America's campaign — raised"
+
+    FLAGGED: quote q2 (line 7): sales
+      It drops a qualifier from the passage of s2.
+        Statement: "There is no evidence that "Got Milk?" (Goodby 1993) TV ads raised sales"
+          Dropped qualifier: "no"
+          Missing words: "There is no evidence that "Got Milk?" (Goodby 1993) TV ads raised"
+
+    FLAGGED: quote q3 (line 11): sales
+      It drops a qualifier from the passage of s3.
+        Statement: "There is no evidence that "Stop! Think!"—the campaign— raised sales"
+          Dropped qualifier: "no"
+          Missing words: "There is no evidence that "Stop! Think!"—the campaign— raised"
+
+    FLAGGED: quote q4 (line 15): sales
+      It drops a qualifier from the passage of s4.
+        Statement: "There is no evidence that "... stop! Think" raised sales"
+          Dropped qualifier: "no"
+          Missing words: "There is no evidence that "... stop! Think" raised"
+
+    Conclusions: 0 standing, 0 rejected
+    Quotations: 0 faithful, 4 flagged, 0 unchecked
+    Problems: 0
+
+    """
+  with_tool(() => {
+    write_file("notes.txt", input)
+    expect run_command("notes.txt") == CommandResult { exit_code: 1, stdout }
+  })
+}
+
+test "a title in the quotation marks of another language hides no flag" with scenarios {
+  input = """
+    source s1: A paper
+      passage: There is \{no} evidence that »Achtung! Baby« raised sales.
+    quote q1: sales
+      from: s1
+    source s2: A paper
+      passage: There is \{no} evidence that „Achtung! Baby” raised sales.
+    quote q2: sales
+      from: s2
+    source novel: A paper
+      passage: \{没有}证据表明《谁杀了他？》是抄袭的。
+    quote copied: 抄袭的
+      from: novel
+    source diary: A paper
+      passage: Er las »Faust« gern. Das Mittel war \{nie} giftig. Sie las »Werther« gern.
+    quote read: Sie las »Werther« gern.
+      from: diary
+
+    """
+  stdout = """
+    FLAGGED: quote q1 (line 3): sales
+      It drops a qualifier from the passage of s1.
+        Statement: "There is no evidence that »Achtung! Baby« raised sales"
+          Dropped qualifier: "no"
+          Missing words: "There is no evidence that »Achtung! Baby« raised"
+
+    FLAGGED: quote q2 (line 7): sales
+      It drops a qualifier from the passage of s2.
+        Statement: "There is no evidence that „Achtung! Baby” raised sales"
+          Dropped qualifier: "no"
+          Missing words: "There is no evidence that „Achtung! Baby” raised"
+
+    FLAGGED: quote copied (line 11): 抄袭的
+      It drops a qualifier from the passage of novel.
+        Statement: "没有证据表明《谁杀了他？》是抄袭的"
+          Dropped qualifier: "没有"
+          Missing words: "没有证据表明《谁杀了他？》是"
+
+    Conclusions: 0 standing, 0 rejected
+    Quotations: 1 faithful, 3 flagged, 0 unchecked
+    Problems: 0
+
+    """
+  with_tool(() => {
+    write_file("notes.txt", input)
+    expect run_command("notes.txt") == CommandResult { exit_code: 1, stdout }
+  })
+}

@@ -80,6 +80,27 @@ test "a stop in the middle of a sentence doesn't part a qualifier from its state
   expect check_against(`「安全だ。」とは{言えない}。`, "安全だ…") is :flagged(_)
 }
 
+test "a stop in a quoted title doesn't part a qualifier from its statement" {
+  title = each(
+    `"Got Milk?" — America's campaign —`,
+    `"Got Milk?" (Goodby 1993) TV ads`,
+    `"Stop! Think!"—the campaign—`,
+    `"Stop! Think!" TV ads`,
+    `"... stop! Think"`,
+    "»Achtung! Baby«",
+    "‚Achtung! Baby‘",
+    "„Achtung! Baby”",
+    "”Achtung! Baby”",
+  )
+  expect check_against("There is \{no} evidence that {title} raised sales.", "raised sales")
+    is :flagged(_)
+}
+
+test "nor does one in a Chinese title, which has no spaces around it" {
+  title = each("《谁杀了他？》", "【谁杀了他？】", `"谁杀了他？"`)
+  expect check_against("\{没有}证据表明{title}是抄袭的。", "是抄袭的") is :flagged(_)
+}
+
 test "a typeset minus sign or apostrophe is the same as a typed one" {
   expect check_against("The change was –5 points.", "The change was 5 points") == :absent
   expect check_against("The change was –5 points.", "The change was -5 points") == :faithful
