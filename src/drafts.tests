@@ -19,7 +19,8 @@ table Gap  | written: Str | shown: Str | is_stop: Bool {
   escapes  | ` \{\]] `    | ` {]] `    | false
   ellipsis | " ... "      | " ... "    | false
   period   | ". "         | ". "       | true
-  question | "?”\n  | ("  | "?” ("     | true
+  question | "”?\n  | ("  | "”? ("     | true
+  title    | "?”\n  | ("  | "?” ("     | false
 }
 
 const ellipses: List<Text> = [" ... ", "…", " . . . ", " [...] ", ". … "]

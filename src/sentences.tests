@@ -65,12 +65,25 @@ const quotation_marks: List<(Text, Text)> = [
   ("«", "»"),
   ("「", "」"),
   ("『", "』"),
+  ("»", "«"),
+  ("‚", "‘"),
+  ("„", "”"),
+  ("”", "”"),
+  ("《", "》"),
+  ("【", "】"),
 ]
 
 fn pick(choices: [Text], edit rng: Rng) -> Text { choices[rng.below(choices.size)] }
 
 fn enclose(text: Str, pairs: [(Text, Text)], edit rng: Rng) -> Text {
-  (open, close) = pairs[rng.below(pairs.size)]
+  // Where spacing can't tell that a title's mark opens, it would close a partner around it.
+  usable = pairs.filter(((_, mark)) => {
+    not ["that—{mark}", "that/{mark}", "表明{mark}", " {mark}…", " {mark}..."].any(
+      each => text.contains(each)
+    )
+  })
+
+  (open, close) = usable[rng.below(usable.size)]
   "{open}{text}{close}"
 }
 
@@ -85,6 +98,22 @@ fn draw_aside(pairs: [(Text, Text)], edit rng: Rng) -> Text {
   enclose(text, pairs, edit rng)
 }
 
+// A title with stops in it, along with the words and the punctuation on both sides.
+fn draw_title(edit rng: Rng) -> Text {
+  start = pick(["Stop", "Stop! Think", "Stop。想", "... stop? Think", "…Stop. Think"], edit rng)
+  title = enclose(
+    start + pick(["", "?", "!", "?!", "？", "！", "؟"], edit rng),
+    quotation_marks,
+    edit rng,
+  )
+  before = pick([" that ", " that—", " that — ", " 表明", " that/"], edit rng)
+  after = pick(
+    [" TV", " — Lee", "—Lee", "—the", " (Goodby 1993) TV", "[12] TV", "是 TV", ", Lee"],
+    edit rng,
+  )
+  "{before}{title}{after}"
+}
+
 // A name that begins with a stop.
 fn dotted(edit rng: Rng) -> Text { pick([".NET", "!Kung", "?Query", "(.NET)"], edit rng) }
 
@@ -92,12 +121,13 @@ fn draw_sentence(edit rng: Rng) -> Text {
   var text = if rng.below(8) == 0 { ".NET" } else { "It" }
   if rng.below(4) == 0 { text = enclose("Safe!", quotation_marks, edit rng) + " Lee" }
   for _ in 0..rng.below(4) {
-    text.add(match rng.below(6) {
+    text.add(match rng.below(7) {
       0 => " {draw_aside(brackets + quotation_marks, edit rng)} Lee"
       1 => " min. {draw_aside(brackets, edit rng)}{pick([" only", ", Lee", "; Lee"], edit rng)}"
       2 => " {enclose(pick(["sic!", "Safe?", "Safe。"], edit rng), brackets + quotation_marks, edit rng)} Lee"
       3 => " {pick(["Drs", "Messrs", "Hon", "Sept", "Tab", "Exp", "sp", "subsp"], edit rng)}. Lee"
       4 => " {pick(["", "{draw_aside(quotation_marks, edit rng)} "], edit rng)}{dotted(edit rng)}"
+      5 => draw_title(edit rng)
       else => " worked"
     })
   }
@@ -135,5 +165,16 @@ test "between any two words, a stop only ends a sentence if a space comes after 
     text = "It runs{gap}NET well"
     stop = gap.find_in(ascii_set(".!?")) else gap.size
     if not gap[stop..].has(' ') { expect (text, sizes(text).size) == (text, 1) }
+  }
+}
+
+test "no sentence ends at a ? or a ! just before a closing mark, whatever comes after that" {
+  (open, close) = each(brackets + quotation_marks)
+  start = each("It is ", "", "表明")
+  for stop in ["?", "!", "？", "！", ".?"] {
+    for gap in short_gaps([" ", "—", "("]) {
+      text = "{start}{open}Got Milk{stop}{close}{gap}TV ads"
+      expect (text, sizes(text).size) == (text, 1)
+    }
   }
 }
