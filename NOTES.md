@@ -29,6 +29,7 @@
 12. A quotation only fits if all of its words outside its insertions are in the passage, in their order.
 13. A quotation never fits by losing or adding a number's sign or decimals.
 14. Indenting a commented-out heading makes no difference to my report.
+15. No sentence ends at a `?` or `!` just before a closing mark.
 
 ## Other rules
 - Keywords and names are compared without regard to case. All kinds of entry share one set of names,
@@ -65,10 +66,16 @@
 - A wrong guess can hide a flag: given `It is {not} Yahoo! Mail that is safe`, "Mail that is safe"
   passes. An unknown abbreviation, such as `bzw.`, does the same. A sentence end that's missed, as in
   `toxic.[1] All`, `toxic. 40 mice` or `compound X. It`, costs a needless flag.
-- No sentence ends inside brackets or quotation marks that open in the middle of one, except in
-  quoted speech that closes it, as in `She said: "I took it. It helped."`
-- Nor does one end at any stop but a period just before a closing mark, as in `"Safe!" Lee said`, or
-  before brackets that a comma, a semicolon or lower case follows, as in `10 min. (Table 2), but`.
+- No sentence ends inside brackets or quotation marks that open in the middle of one, except in quoted
+  speech, as in `She said: "I took it. It helped."` That's a quotation that ends with a stop, or ends
+  the passage. If that stop is a `?` or a `!`, it's taken for a title, unless a colon comes before
+  it and no punctuation after it.
+- No sentence ends at a `?` or `!` just before a closing mark, whatever follows, as in `"Safe!" (Lee)`.
+  Nor at `。` or `।` before one, unless more punctuation follows. Nor before brackets that a comma, a
+  semicolon or lower case follows, as in `10 min. (Table 2), but`.
+- Where spacing can't tell whether a mark opens or closes, it closes if its partner is open, and
+  otherwise opens. The marks of `5'-end` and `10'000` never open, and one with no partner encloses
+  nothing.
 - A hyphen separates words. An apostrophe inside a word, and a number's sign and decimals, are part of
   it. A symbol such as `<` or `%` is a word, and so is each letter of a script that has no spaces.
 - A typeset dash or apostrophe, such as `–`, `−` or `ʼ`, matches a typed one. A dash just before a

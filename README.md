@@ -60,7 +60,16 @@ text. In a quotation, an ellipsis is `...`, `…`, `. . .` or `[...]`, and other
 [square brackets](#square-brackets) mark the writer's changes.
 
 Where a sentence ends is a guess, and a wrong one can hide a flag. So use `[[…]]` if a statement has a
-stop in it, as after a rare abbreviation or in "Yahoo! Mail".
+stop in it, as after a rare abbreviation or in "Yahoo! Mail". These are all that the program knows:
+
+- **Stops:** `.`, `!`, `?` and `؟`, which need a space and then a letter that isn't in lower case, and
+  `。`, `！`, `？` and `।`, which don't. The full-width `．` isn't one.
+- **Brackets:** `(…)`, `[…]` and `（…）`.
+- **Quotation marks:** `"…"`, `'…'`, `“…”`, `‘…’`, `„…“`, `‚…‘`, `„…”`, `”…”`, `«…»`, `»…«`, `「…」`,
+  `『…』`, `《…》` and `【…】`.
+
+A stop in brackets or in a quoted title doesn't end the sentence around them. A `?` or `!` just before
+a closing mark never ends one, even where that costs a needless flag.
 
 ## The report
 

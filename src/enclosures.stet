@@ -1,4 +1,5 @@
 // Finds the words of a passage that are between brackets or quotation marks.
+import unicode
 import ./span { Span }
 import ./words { Word }
 
@@ -11,37 +12,118 @@ table Pair      | open: Char | close: Char | is_bracket: Bool {
   curly_double  | '“'        | '”'         | false
   curly_single  | '‘'        | '’'         | false
   low_double    | '„'        | '“'         | false
+  low_single    | '‚'        | '‘'         | false
+  polish        | '„'        | '”'         | false
+  swedish       | '”'        | '”'         | false
   angle         | '«'        | '»'         | false
+  inward_angle  | '»'        | '«'         | false
   corner        | '「'       | '」'        | false
   double_corner | '『'       | '』'        | false
+  double_angle  | '《'       | '》'        | false
+  lenticular    | '【'       | '】'        | false
 }
 
 pub data Enclosure { words: Span, is_bracket: Bool }
 
-pub fn can_open(c: Char) -> Bool { Pair.all.any(pair => pair.open == c) }
+pub data Marks {
+  enclosures: List<Enclosure>,
+  // For the gap before each word, and the one at the end, the bytes up to its last closing mark.
+  closed_sizes: List<Size>,
+}
 
-pub fn can_close(c: Char) -> Bool { Pair.all.any(pair => pair.close == c) }
+fn can_open(c: Char) -> Bool { Pair.all.any(pair => pair.open == c) }
+
+fn can_close(c: Char) -> Bool { Pair.all.any(pair => pair.close == c) }
+
+// Though these can open, one that has no partner is likelier to close, or to stand for inches.
+fn usually_closes(c: Char) -> Bool { c is '"' | '\'' | '”' | '»' }
+
+// Which way a mark faces, as far as the spacing around it can tell.
+type Facing = forward | backward | unclear
+
+// One side of a mark: the character beside it, and the nearest one of a word, unless a space comes
+// first. The ends of the text act like spaces.
+data Side { neighbor: Char, word: Char? }
+
+fn facing(before: Side, mark: Char, after: Side, starts_ellipsis: Bool) -> Facing {
+  match (before.word is not none, after.word is not none or starts_ellipsis) {
+    (true, false) => :backward
+    (false, false) => :unclear
+    (false, true) => {
+      // These two can close after a space, as in "« Oui »[1]".
+      may_close = mark is '”' | '»' and not words.is_spaced_letter(after.word else ' ')
+      if may_close { :unclear } else { :forward }
+    }
+    (true, true) => {
+      // The marks of "5'-end" and "10'000" belong to what's before them.
+      is_attached = unicode.is_digit(before.neighbor) or words.is_spaced_letter(before.neighbor)
+      if is_attached and not unicode.is_letter(after.neighbor) { :backward } else { :unclear }
+    }
+  }
+}
+
+fn first_char(text: Str) -> Char? { text.chars.first() }
+
+fn last_char(text: Str) -> Char? { text.last_bytes(4).char_list().last() }
+
+// A mark that's waiting for its partner. It ends `size` bytes into the gap before the word at `at`.
+data Opening { at: Size, size: Size, closes_if_alone: Bool }
 
 // A mark that has no partner encloses nothing.
-pub fn find(text: Str, all: [Word]) -> List<Enclosure> {
-  var found = List<Enclosure>(), unclosed = List.filled(Pair.all.size, List<Size>())
+pub fn find(text: Str, all: [Word]) -> Marks {
+  var found = Marks { enclosures: [], closed_sizes: List.filled(all.size + 1, Size(0)) }
+  var unclosed = Map<Char, List<Opening>>()
   for at in 0..all.size + 1 {
     start = if at > 0 { all[at - 1].bytes.end } else { 0 }
     end = if at < all.size { all[at].bytes.start } else { text.size }
-    gap = text[start..end].char_list()
-    last_space = gap.find_last_where(c => c == ' ') else 0
-    for position, c in gap {
-      // A mark such as `"` can open or close. It opens if it's only joined to the next word.
-      faces_forward = can_open(c) and at < all.size and (at == 0 or position > last_space)
-      closed = Pair.all.first_where(pair => pair.close == c and unclosed[Int(pair)].size > 0)
-      if closed is some(pair) and not faces_forward {
-        first = unclosed[Int(pair)].pop() else panic("it was just checked")
-        found.push(Enclosure { words: Span { start: first, end: at }, is_bracket: pair.is_bracket })
-      } else if Pair.all.first_where(pair => pair.open == c) is some(pair) {
-        if pair.close != c or faces_forward { unclosed[Int(pair)].push(at) }
+    gap = text[start..end]
+    (first_space, last_space) = (gap.find_or_end(' '), gap.find_last(' ') else 0)
+    for (position, c) in unicode.char_indices(gap) {
+      if c == ' ' or not (can_open(c) or can_close(c)) { continue }
+      size = position + c.utf8_size()
+      rest = text[start + size..]
+      before = Side {
+        neighbor: last_char(text[..start + position]) else ' ',
+        word: if position < first_space { last_char(text[..start]) } else { none },
+      }
+
+      after = Side {
+        neighbor: first_char(rest) else ' ',
+        word: if position >= last_space { first_char(text[end..]) } else { none },
+      }
+
+      faces = facing(before, c, after, rest.starts_with("…") or rest.starts_with("..."))
+      may_open = can_open(c) and not (faces is :backward and usually_closes(c))
+      if not (may_open and faces is :forward) and close(edit unclosed, c, at) is some(enclosure) {
+        found.enclosures.push(enclosure)
+        found.closed_sizes[at] = size
+        continue
+      }
+
+      if can_close(c) and (faces is :backward or not may_open) { found.closed_sizes[at] = size }
+      if may_open {
+        closes_if_alone = faces is :unclear and usually_closes(c)
+        unclosed.get_or_insert(c, []).push(Opening { at, size, closes_if_alone })
       }
     }
   }
 
+  for _, openings in unclosed {
+    for each in openings.filter(each => each.closes_if_alone) {
+      found.closed_sizes[each.at] = max(found.closed_sizes[each.at], each.size)
+    }
+  }
+
   found
+}
+
+// Closes the partner of `mark` that opened last, if one is open, before the word at `end`.
+fn close(edit unclosed: Map<Char, List<Opening>>, mark: Char, end: Size) -> Enclosure? {
+  partners = Pair.all.filter_map(pair => {
+    if pair.close == mark { (pair, try unclosed.get(pair.open)?.last()?.at) } else { none }
+  })
+
+  (pair, start) = try partners.max_by(((_, start)) => start)
+  _ = unclosed.get_or_insert(pair.open, []).pop()
+  Enclosure { words: Span { start, end }, is_bracket: pair.is_bracket }
 }

@@ -8,7 +8,8 @@ fn sizes(text: Str) -> List<Int> {
 }
 
 test "a sentence ends at a stop that a capital follows" {
-  expect sizes("It works. Does it? “Yes!” (It cured 5.) Good") == [2, 2, 1, 3, 1]
+  expect sizes("It works. Does it? “Yes{each(".”", "”!")} (It cured 5.) Good") == [2, 2, 1, 3, 1]
+  expect sizes("It works. Does it? “Yes!” (It cured 5.) Good") == [2, 2, 4, 1]
   expect sizes("药物有效。不安全。") == [4, 3]
   expect sizes("").is_empty()
 }
@@ -48,6 +49,30 @@ test "a sentence can start with brackets or quotation marks" {
   expect sizes("药物有效。“不安全。”") == [4, 3]
 }
 
+test "a mark closes if its partner is open, where spacing can't tell" {
+  expect sizes(
+    each("It is « Stop ! Pense » too", "It is « Stop ! Pense »[1]", "It is \" Stop! Think \" too")
+  ) == [5]
+  expect sizes("«It works. »‘Stop! Think’ too« she said»") == [2, 1, 4]
+  expect sizes("他说“停！想 ”好。对") == [5, 1]
+  expect sizes("他说\"停！想\"好。\"是？\"对") == [5, 2]
+  expect sizes("It is \"a\"/\"b\". Good") == [4, 1]
+}
+
+test "a prime, an inch mark or a stray closing mark opens nothing" {
+  measure = each("5'-end", "10'000", "6\"-wide", "6” wide", "Faust», too")
+  expect sizes("It is {measure}. It is {measure}. Good") == [4, 4, 1]
+  expect sizes("有效？”他说。“安全") == [4, 2]
+}
+
+test "speech that closes with a ? or a ! has sentences of its own, after a colon" {
+  expect sizes("She said: “I took it. It helped!” Then stop") == [5, 4]
+  expect sizes("他说：“我吃了。有效！”然后") == [5, 4]
+  expect sizes("Its slogan: “Stop! Think!” (Lee 1993) TV ads") == [8]
+  expect sizes("She said{each("", ",")} “I took it. It helped!” Then stop") == [9]
+  expect sizes("表明，《停！想！》是") == [5]
+}
+
 test "quoted speech has sentences of its own, unless the one around it goes on" {
   expect sizes("She said: “I took it. It helped.”") == [5, 2]
   expect sizes("She said: “I took it. It helped{each(".”", "”.")} Then stop") == [5, 2, 2]
@@ -75,14 +100,17 @@ const quotation_marks: List<(Text, Text)> = [
 
 fn pick(choices: [Text], edit rng: Rng) -> Text { choices[rng.below(choices.size)] }
 
-fn enclose(text: Str, pairs: [(Text, Text)], edit rng: Rng) -> Text {
-  // Where spacing can't tell that a title's mark opens, it would close a partner around it.
-  usable = pairs.filter(((_, mark)) => {
-    not ["that—{mark}", "that/{mark}", "表明{mark}", " {mark}…", " {mark}..."].any(
-      each => text.contains(each)
-    )
+// Whether the text has a title whose spacing doesn't show that its mark opens, so that it would
+// close this one.
+fn would_close(text: Str, open: Str) -> Bool {
+  quotation_marks.any(((partner, mark)) => {
+    forms = ["that—{mark}", "that/{mark}", "表明{mark}", " {mark}…", " {mark}..."]
+    partner == open and forms.any(each => text.contains(each))
   })
+}
 
+fn enclose(text: Str, pairs: [(Text, Text)], edit rng: Rng) -> Text {
+  usable = pairs.filter(((open, _)) => not would_close(text, open))
   (open, close) = usable[rng.below(usable.size)]
   "{open}{text}{close}"
 }

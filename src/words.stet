@@ -78,6 +78,8 @@ fn role_of(c: Char) -> Role {
   }
 }
 
+pub fn is_spaced_letter(c: Char) -> Bool { unicode.is_letter(c) and role_of(c) is :joining }
+
 fn is_written_without_spaces(c: Char) -> Bool {
   unicode.script(c) is :han | :hiragana | :katakana | :thai | :lao | :khmer | :myanmar
 }
@@ -107,7 +109,7 @@ fn is_inner_punctuation(chars: [Char], at: Size) -> Bool {
 
   before = char_before(chars, at)
   if mark == '\'' {
-    return role_of(before) is :joining and unicode.is_letter(as_typed(char_at(chars, at + 1)))
+    return role_of(before) is :joining and is_spaced_letter(char_at(chars, at + 1))
   }
 
   if not unicode.is_digit(char_at(chars, position_after(chars, at))) { return false }

@@ -10,6 +10,7 @@ test "case, punctuation and the way a letter was typed make no difference" {
 
 test "an apostrophe inside a word is part of it" {
   expect keys("It can’t, 'really' can't") == "it|can't|really|can't"
+  expect keys("‘Think’是") == "think|是"
 }
 
 test "a number keeps its sign and its decimals, and symbols are words" {
