@@ -86,6 +86,9 @@
   number too. Only `.` can begin a number, as in `.5`. `％` matches `%`, but `５` doesn't match `5`.
 - An ellipsis's third dot is never a decimal point. Dots are counted from the left, so `. . . .5` is an
   ellipsis and `.5`. A dot that touches the one before it isn't a decimal point either.
+- Directly after a word or a `/`, a minus sign, a single hyphen and an en dash are read alike. Unless
+  it's a number's sign, such a dash is a hyphen if a word or a `[` directly follows, and otherwise a
+  word. Anywhere else, or doubled, a minus sign is a word and the others are punctuation.
 - A qualifier that's cut off at either end of a quotation is dropped, even with no ellipsis there.
 - Keeping one word of a statement counts as keeping it, and losing one word of a qualifier as dropping it.
 - Only whole words can be skipped. Given `It did{n't} work`, "It did ... work" is malformed, as not

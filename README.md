@@ -102,6 +102,10 @@ The notebook above gives this. [examples/drug.report.txt](examples/drug.report.t
   whether to an ellipsis or an insertion, or by starting late or stopping early. It's compared word by
   word, ignoring case and punctuation. If its source has no passage, it's unchecked, and still counts
   as support.
+- **A number** keeps its sign and its decimals, so the 5 of `0·5` or `-$5` can't be quoted alone.
+- **A dash** that ends a word counts, whether it's typed as `-`, `–` or `−`. So "HER2- tumors" fits
+  `HER2− tumors`, and "HER2 tumors" doesn't. That has limits: the dash of `pre- and postwar` must be
+  copied, and "3 - 2" doesn't fit `3 − 2`.
 - **A quotation that fits its passage in several ways** is faithful only if none of them drops a
   qualifier. If some do and some don't, it's flagged as `[ambiguous]`. Quote more words to settle it.
 - **Problems** are listed by line. A malformed entry supports nothing, and that includes a quotation

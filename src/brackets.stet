@@ -3,8 +3,8 @@ import ./span { Span }
 import ./words
 
 // The quotation as it's compared with its passage. A change of case loses its brackets. An
-// insertion becomes an ellipsis, since both stand for any number of the passage's words. That's
-// `…`, because a period would change how the `.5` of `[about].5` is read.
+// insertion becomes an ellipsis, since both stand for any number of the passage's words. It keeps
+// its brackets, or the hyphen of `anti-[drug]` would be read as a word.
 pub fn resolve(quotation: Str) -> Text {
   all = pairs(quotation)
   var text = "", done: Size = 0
@@ -13,7 +13,7 @@ pub fn resolve(quotation: Str) -> Text {
     inside = quotation[pair.start + 1..pair.end - 1]
     after = quotation[pair.end..(all.get(at + 1)?.start else quotation.size)]
     text.add(before)
-    text.add(if words.is_first_letter(before, inside, after) { inside } else { "…" })
+    text.add(if words.is_first_letter(before, inside, after) { inside } else { "[…]" })
     done = pair.end
   }
 

@@ -16,7 +16,7 @@ test "a bracket with no partner is left as it is" {
 
 test "any other text in brackets is an insertion" {
   inside = each("sic", "The drug", "", " ", "...", "3", "药", " T", "T.", "a ... b", "a [b", "[T")
-  expect resolve("it [{inside}]he") == "it …he"
+  expect resolve("it [{inside}]he") == "it […]he"
 }
 
 test "a letter that doesn't begin a longer word is an insertion" {
@@ -33,16 +33,17 @@ test "a letter that doesn't begin a longer word is an insertion" {
     ("", "\u{200e} x"),
     ("", "药"),
   )
-  expect resolve("{before}[e]{after}") == "{before}…{after}"
+  expect resolve("{before}[e]{after}") == "{before}[…]{after}"
 }
 
 test "an insertion ends at the next closing bracket" {
-  expect resolve("[a [b] c] d") == "… c] d"
-  expect resolve("[sic][T]he[y] [a][b]") == "…The… ……"
+  expect resolve("[a [b] c] d") == "[…] c] d"
+  expect resolve("[sic][T]he[y] [a][b]") == "[…]The[…] […][…]"
 }
 
 test "an insertion leaves the words beside it as they were" {
-  (before, after) = (each("", "5", "5.", "5,", "a'", "-"), each("", "5", ".5", "-5", "-.5", "'s"))
+  (before, after) =
+    (each("", "5", "5.", "5,", "a'", "-", "a-"), each("", "5", ".5", "-5", "-.5", "'s"))
   keys = words.split(resolve("{before}[sic]{after}")).map(word => copy word.key)
   expect keys == words.split("{before}[]{after}").map(word => copy word.key)
 }

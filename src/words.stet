@@ -60,9 +60,29 @@ table as_typed(c: Char) -> Char {
 fn role_at(chars: [Char], at: Size) -> Role {
   if is_inner_punctuation(chars, at) { return :joining }
 
-  // A minus sign is a symbol, but it's also printed as the hyphen of "10−20".
+  // The dash of "HER2− tumors" is a word, and that of "dose−response" is a hyphen.
+  if is_dash_after_word(chars, at) {
+    next = position_after(chars, at)
+    return if char_at(chars, next) == '[' or starts_word(chars, next) { :ignored } else { :alone }
+  }
+
+  // A minus sign is a symbol, but it's also printed as the hyphen of "(IL)−6".
   if chars[at] == '−' and chars.get(at + 1) is some(next) and next.is_digit() { return :ignored }
   role_of(chars[at])
+}
+
+// Whether a dash that isn't doubled comes directly after a word or a slash.
+fn is_dash_after_word(chars: [Char], at: Size) -> Bool {
+  if as_typed(chars[at]) != '-' or char_at(chars, at + 1) == chars[at] { return false }
+  before = char_before(chars, at)
+  before == '/' or (role_of(before) is not :ignored and as_typed(before) != '-')
+}
+
+fn starts_word(chars: [Char], at: Size) -> Bool {
+  at < chars.size
+    and (role_of(chars[at]) is not :ignored
+      or is_inner_punctuation(chars, at)
+      or signed_number_at(chars, at) is not none)
 }
 
 fn role_of(c: Char) -> Role {

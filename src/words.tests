@@ -98,3 +98,14 @@ test "only a period is a decimal point where no digit comes before it" {
 test "the dot after a whole ellipsis is a decimal point, if a space parts them" {
   expect sketch_runs("p {each("...", ". . .", "…")} .05") == "p|.05"
 }
+
+test "a dash that follows no word, or is doubled, is read as it's written" {
+  expect keys("3 - 2, 3 – 2, (a)- b, a-- b, a–– b, a— b") == "3|2|3|2|a|b|a|b|a|b|a|b"
+  expect keys("(a)− b") == "a|-|b"
+}
+
+test "a dash after a word or a slash is a word, unless one follows it" {
+  dash = each("-", "–", "−")
+  expect keys("p53{dash}/{dash} pre{dash} and +/{dash}5 x{dash}") == "p53|-|-|pre|-|and|+|-5|x|-"
+  expect keys("$5{dash}$10 or 1{dash}.5") == "$|5|$|10|or|1|.5"
+}
