@@ -102,7 +102,8 @@ pub fn find(text: Str, all: [Word]) -> Marks {
 
       if can_close(c) and (faces is :backward or not may_open) { found.closed_sizes[at] = size }
       if may_open {
-        closes_if_alone = faces is :unclear and usually_closes(c)
+        closes_if_alone =
+          faces is :unclear and (c is '”' | '»' or (usually_closes(c) and after.neighbor == ' '))
         unclosed.get_or_insert(c, []).push(Opening { at, size, closes_if_alone })
       }
     }

@@ -110,10 +110,11 @@ fn is_quoted_speech(text: Str, all: [Word], gaps: [Gap], enclosure: Enclosure) -
 }
 
 fn follows_stop(text: Str, all: [Word], gap: Gap, at: Size) -> Bool {
+  if not gap.has_stop() { return false }
+
   // The sentence may go on, as in `「安全だ。」とは言えない`. It wouldn't after a period.
   if gap.ends_by_closing() and not gap.text.has('.') { return false }
   if gap.has_sure_stop() { return true }
-  if not gap.has_stop() { return false }
   if words.has_ellipsis(gap.text) or has_pause(gap.text) or not gap.text.has(' ') { return false }
 
   initial = initial_of(text, all[at])

@@ -63,6 +63,7 @@ test "a prime, an inch mark or a stray closing mark opens nothing" {
   measure = each("5'-end", "10'000", "6\"-wide", "6” wide", "Faust», too")
   expect sizes("It is {measure}. It is {measure}. Good") == [4, 4, 1]
   expect sizes("有效？”他说。“安全") == [4, 2]
+  expect sizes("有效。\"安全") == [2, 2]
 }
 
 test "speech that closes with a ? or a ! has sentences of its own, after a colon" {
