@@ -58,6 +58,15 @@ awk 'BEGIN {
 }' > in
 expect_report 1 'Quotations: 1 faithful, 1 flagged' 'Missing words: "never", "for group g7"'
 
+# One sentence with 100,000 titles, signs and dashes, and then half a million dots before a number.
+LC_ALL=C awk 'BEGIN {
+  printf "source ads: Ads\n  passage: There is {no} evidence that"
+  for (i = 0; i < 100000; i++) printf " \"Stop! Think?\" (Lee) .NET -$5 HER2- a%d", i
+  for (i = 0; i < 500001; i++) printf " ."
+  print "5 sold.\nquote q: HER2- a99999 ... 5 sold\n  from: ads\nquote r: $5 HER2\n  from: ads"
+}' > in
+expect_report 1 'Dropped qualifier: "no"' 'quote r is malformed' 'Quotations: 0 faithful, 1 flagged'
+
 # 100,000 joined notebooks, each with a byte order mark and a half commented out field.
 LC_ALL=C awk 'BEGIN {
   for (i = 0; i < 100000; i++) {
