@@ -1,10 +1,10 @@
 # Notes
 
 ## Open questions about the spec
-- May an insertion stand in for a tagged qualifier? The ticket on square brackets says that a reworded
-  quotation should count as faithful, but rule 4 forbids it where a qualifier is among the replaced
-  words. Rule 4 is kept: given `It was {never} toxic`, "It was [rarely] toxic" is flagged, and so is
-  "It was [not ever] toxic".
+- Is `. . . .5` an ellipsis and `.5`, or a period, an ellipsis and `5`? It's read the first way, so
+  that `p < . . . .05` keeps its decimal point (rule 13).
+- Can `·`, `．` or `٫` begin a number, as in `p<·05`? The ticket only makes them decimal points between
+  digits, and elsewhere they may be bullets or stops. So they're punctuation, and "p<05" fits that.
 
 ## Rules that must always hold
 1. A conclusion of mine stands exactly when it has evidence, and the argument shown leads every member
@@ -14,7 +14,8 @@
    that lack evidence, I'm shown such a loop that's really in my notebook.
 3. A malformed entry or an unknown reference never counts as support, and I'm told its line.
 4. A quotation is never passed as faithful if any way that it fits its passage drops a tagged
-   qualifier and keeps the statement that it governs. Words that an insertion replaces are dropped.
+   qualifier and keeps the statement that it governs. Words that an insertion replaces are dropped,
+   even if it restates them.
 5. A quotation is only flagged for a qualifier that it can really have dropped, and I'm shown the
    missing words.
 6. Whatever is in my notebook, I get a report, and it can't send commands to my terminal.
@@ -37,7 +38,8 @@
 - `cites` and `rests on` may be repeated. Repeating any other field makes the entry malformed.
 - A `+` that lacks a name on either side counts as a bad name at its own line, and the names around it
   are still looked up. So `a +` and then `| + b` is a problem at the first of the two lines.
-- A group crosses a `|` line that has nothing on it, as it does a blank line or an ordinary indented comment.
+- A group crosses a `|` line that has nothing on it, as it does a blank line or an ordinary
+  indented comment.
 - A name that's repeated in a group is shown each time, and `a + a` is a group.
 - A member is spelled as in its entry's heading, or as it's written if it's unknown.
 - A `cites` or a `from` that names anything but a source is treated like an unknown reference.
@@ -82,10 +84,9 @@
   number is its sign, unless it's an em dash, is doubled, or follows a word, `%`, `‰`, `°` or `)`.
 - So is a dash before a number's currency symbol, as in `-$5`, `-US$5` or `-€ 5`, and all of that is one
   word. A `+` is a word by itself, and a currency's name, as in `-USD 5`, isn't a symbol.
-- Between digits of any script, `.`, `·`, `．` and `٫` are the same decimal point, and a `,` is part of the
-  number too. Only `.` can begin a number, as in `.5`. `％` matches `%`, but `５` doesn't match `5`.
-- An ellipsis's third dot is never a decimal point. Dots are counted from the left, so `. . . .5` is an
-  ellipsis and `.5`. A dot that touches the one before it isn't a decimal point either.
+- Between digits of any script, `.`, `·`, `．` and `٫` are the same decimal point, and a `,` is part of
+  the number too. `％` matches `%`, but `５` doesn't match `5`.
+- An ellipsis's third dot is never a decimal point. Nor is a dot that touches the one before it.
 - Directly after a word or a `/`, a minus sign, a single hyphen and an en dash are read alike. Unless
   it's a number's sign, such a dash is a hyphen if a word or a `[` directly follows, and otherwise a
   word. Anywhere else, or doubled, a minus sign is a word and the others are punctuation.

@@ -128,8 +128,9 @@ that way. In any other quotation:
 - `[...]` is an ellipsis, and a bracket with no partner is punctuation.
 
 The quotation is malformed if it still doesn't fit, or has no words outside its insertions. The report
-shows it as it's written. Replaced words count as missing, so replacing a qualifier drops it. Given the
-passage `It was {never} toxic.`, "[The drug] was never toxic" is faithful, but this isn't:
+shows it as it's written. Replaced words count as missing, so replacing a qualifier drops it, even
+with words that say the same. Given the passage `It was {never} toxic.`, "[The drug] was never toxic" is
+faithful, but this isn't:
 
     FLAGGED: quote mild (line 3): [The drug] was [rarely] toxic.
       It drops a qualifier from the passage of trial.
@@ -249,8 +250,9 @@ Two jobs are only tested, and every rule below depends on them:
   - That rewriting, which takes the brackets off a change of case, puts an ellipsis for each insertion,
     and keeps every other word. So where an editor's brackets are read, it's only tested that the other
     words must be in the passage, and that replacing a qualifier is flagged.
-  - What counts as a word or a number, as the same word, as an ellipsis or as a sentence's end. A
-    mistake there can pass a misquotation, and [REVIEWS.md](REVIEWS.md) has examples.
+  - What counts as a word or a number, as the same word, as an ellipsis or as a sentence's end. That
+    includes signs, decimal points, dashes and quotation marks. A mistake there can pass a misquotation,
+    and the known gaps in [REVIEWS.md](REVIEWS.md) are examples.
   - Finding the tags, and passing their qualifiers to the comparison.
   - Which fit is shown, and whether a flag is `[ambiguous]`.
 

@@ -1,4 +1,6 @@
 # Reviews
+Three of the bugs below are still open: the Turkish i, the Japanese `ー`, and the stop `．`. The others
+are mended. The known gaps remain, except that of an indented `#` before a heading.
 
 ## 2027-01-06, of e44eae6
 
