@@ -10,6 +10,17 @@ fn with_tool(scene: fn()) {
   scenarios.run(main, autostart: false, files: [("notes.txt", sound)], scene)
 }
 
+// Runs the command on a notebook, both as a file and on standard input.
+pub fn expect_report(input: Str, stdout: Str, exit_code: u8) {
+  with_tool(() => {
+    expected = CommandResult { exit_code, stdout }
+    write_file("notes.txt", input)
+    expect run_command("notes.txt") == expected
+    expect run_command("", input: input) == expected
+    expect run_command("-", input: input) == expected
+  })
+}
+
 test "reads a file, or standard input" with scenarios {
   with_tool(() => {
     from_file = run_command("notes.txt")
@@ -80,10 +91,7 @@ test "a half commented out field gives no support, and is reported" with scenari
     Problems: 1
 
     """
-  with_tool(() => {
-    write_file("notes.txt", input)
-    expect run_command("notes.txt") == CommandResult { exit_code: 1, stdout }
-  })
+  expect_report(input, stdout, exit_code: 1)
 }
 
 test "a quotation of a half commented out passage isn't faithful" with scenarios {
@@ -113,9 +121,7 @@ test "a quotation of a half commented out passage isn't faithful" with scenarios
     Problems: 1
 
     """
-  with_tool(() => {
-    expect run_command("", input: input) == CommandResult { exit_code: 1, stdout }
-  })
+  expect_report(input, stdout, exit_code: 1)
 }
 
 test "each half commented out field is reported once, beside other mistakes" with scenarios {
@@ -150,9 +156,7 @@ test "each half commented out field is reported once, beside other mistakes" wit
     Problems: 3
 
     """
-  with_tool(() => {
-    expect run_command("", input: input) == CommandResult { exit_code: 1, stdout }
-  })
+  expect_report(input, stdout, exit_code: 1)
 }
 
 test "a wholly commented out field, or a comment within a field, is no problem" with scenarios {
@@ -186,9 +190,7 @@ test "a wholly commented out field, or a comment within a field, is no problem" 
     Problems: 0
 
     """
-  with_tool(() => {
-    expect run_command("", input: input) == CommandResult { exit_code: 0, stdout }
-  })
+  expect_report(input, stdout, exit_code: 0)
 }
 
 test "two notebooks that each begin with a byte order mark can be joined" with scenarios {
@@ -204,9 +206,7 @@ test "two notebooks that each begin with a byte order mark can be joined" with s
     Problems: 0
 
     """
-  with_tool(() => {
-    expect run_command("", input: input) == CommandResult { exit_code: 0, stdout }
-  })
+  expect_report(input, stdout, exit_code: 0)
 }
 
 test "a byte order mark may begin a blank line, a comment or a field" with scenarios {
@@ -223,10 +223,7 @@ test "a byte order mark may begin a blank line, a comment or a field" with scena
     Problems: 0
 
     """
-  with_tool(() => {
-    write_file("notes.txt", input)
-    expect run_command("notes.txt") == CommandResult { exit_code: 0, stdout }
-  })
+  expect_report(input, stdout, exit_code: 0)
 }
 
 test "a conclusion is rejected if one member of its group only goes around in a circle"
@@ -267,10 +264,7 @@ test "a conclusion is rejected if one member of its group only goes around in a 
     Problems: 0
 
     """
-  with_tool(() => {
-    write_file("notes.txt", input)
-    expect run_command("notes.txt") == CommandResult { exit_code: 1, stdout }
-  })
+  expect_report(input, stdout, exit_code: 1)
 }
 
 test "an argument gives each member of its groups a chain, and leads on from an entry once"
@@ -325,9 +319,7 @@ test "an argument gives each member of its groups a chain, and leads on from an 
     Problems: 0
 
     """
-  with_tool(() => {
-    expect run_command("", input: input) == CommandResult { exit_code: 0, stdout }
-  })
+  expect_report(input, stdout, exit_code: 0)
 }
 
 test "a group can't give evidence to one of its own members" with scenarios {
@@ -369,9 +361,7 @@ test "a group can't give evidence to one of its own members" with scenarios {
     Problems: 0
 
     """
-  with_tool(() => {
-    expect run_command("", input: input) == CommandResult { exit_code: 1, stdout }
-  })
+  expect_report(input, stdout, exit_code: 1)
 }
 
 test "a flagged member earns a warning, unless there's an argument without it" with scenarios {
@@ -429,9 +419,7 @@ test "a flagged member earns a warning, unless there's an argument without it" w
     Problems: 0
 
     """
-  with_tool(() => {
-    expect run_command("", input: input) == CommandResult { exit_code: 1, stdout }
-  })
+  expect_report(input, stdout, exit_code: 1)
 }
 
 test "an unknown or malformed member spoils its own group, and a loop with evidence isn't blamed"
@@ -479,9 +467,7 @@ test "an unknown or malformed member spoils its own group, and a loop with evide
     Problems: 3
 
     """
-  with_tool(() => {
-    expect run_command("", input: input) == CommandResult { exit_code: 1, stdout }
-  })
+  expect_report(input, stdout, exit_code: 1)
 }
 
 test "a group crosses line ends, and the alternative with the shortest longest chain is used"
@@ -537,10 +523,7 @@ test "a group crosses line ends, and the alternative with the shortest longest c
     Problems: 0
 
     """
-  with_tool(() => {
-    write_file("notes.txt", input)
-    expect run_command("notes.txt") == CommandResult { exit_code: 0, stdout }
-  })
+  expect_report(input, stdout, exit_code: 0)
 }
 
 test "a plus needs a name on each side, and a source can't cite a group" with scenarios {
@@ -581,9 +564,7 @@ test "a plus needs a name on each side, and a source can't cite a group" with sc
     Problems: 5
 
     """
-  with_tool(() => {
-    expect run_command("", input: input) == CommandResult { exit_code: 1, stdout }
-  })
+  expect_report(input, stdout, exit_code: 1)
 }
 
 test "a change of case is faithful" with scenarios {
@@ -611,10 +592,7 @@ test "a change of case is faithful" with scenarios {
     Problems: 0
 
     """
-  with_tool(() => {
-    write_file("notes.txt", input)
-    expect run_command("notes.txt") == CommandResult { exit_code: 0, stdout }
-  })
+  expect_report(input, stdout, exit_code: 0)
 }
 
 test "an insertion may replace words of the passage" with scenarios {
@@ -634,9 +612,7 @@ test "an insertion may replace words of the passage" with scenarios {
     Problems: 0
 
     """
-  with_tool(() => {
-    expect run_command("-", input: input) == CommandResult { exit_code: 0, stdout }
-  })
+  expect_report(input, stdout, exit_code: 0)
 }
 
 test "an insertion may replace nothing, touch a word or cross a line" with scenarios {
@@ -659,10 +635,7 @@ test "an insertion may replace nothing, touch a word or cross a line" with scena
     Problems: 0
 
     """
-  with_tool(() => {
-    write_file("notes.txt", input)
-    expect run_command("notes.txt") == CommandResult { exit_code: 0, stdout }
-  })
+  expect_report(input, stdout, exit_code: 0)
 }
 
 test "a flag shows a quotation's brackets, and the words that they replace" with scenarios {
@@ -695,10 +668,7 @@ test "a flag shows a quotation's brackets, and the words that they replace" with
     Problems: 0
 
     """
-  with_tool(() => {
-    write_file("notes.txt", input)
-    expect run_command("notes.txt") == CommandResult { exit_code: 1, stdout }
-  })
+  expect_report(input, stdout, exit_code: 1)
 }
 
 test "a quotation with brackets that still doesn't fit is malformed" with scenarios {
@@ -730,10 +700,7 @@ test "a quotation with brackets that still doesn't fit is malformed" with scenar
     Problems: 5
 
     """
-  with_tool(() => {
-    write_file("notes.txt", input)
-    expect run_command("notes.txt") == CommandResult { exit_code: 1, stdout }
-  })
+  expect_report(input, stdout, exit_code: 1)
 }
 
 test "a passage's own brackets can be quoted, and with no passage nothing is checked"
@@ -758,10 +725,7 @@ test "a passage's own brackets can be quoted, and with no passage nothing is che
     Problems: 0
 
     """
-  with_tool(() => {
-    write_file("notes.txt", input)
-    expect run_command("notes.txt") == CommandResult { exit_code: 0, stdout }
-  })
+  expect_report(input, stdout, exit_code: 0)
 }
 
 test "a decimal point or a percent sign of any script can't be lost" with scenarios {
@@ -797,10 +761,7 @@ test "a decimal point or a percent sign of any script can't be lost" with scenar
     Problems: 4
 
     """
-  with_tool(() => {
-    write_file("notes.txt", input)
-    expect run_command("notes.txt") == CommandResult { exit_code: 1, stdout }
-  })
+  expect_report(input, stdout, exit_code: 1)
 }
 
 test "a sign before a currency symbol can't be lost, and an ellipsis adds no decimal point"
@@ -839,10 +800,7 @@ test "a sign before a currency symbol can't be lost, and an ellipsis adds no dec
     Problems: 2
 
     """
-  with_tool(() => {
-    write_file("notes.txt", input)
-    expect run_command("notes.txt") == CommandResult { exit_code: 1, stdout }
-  })
+  expect_report(input, stdout, exit_code: 1)
 }
 
 test "a commented-out heading ends the entry above, even if it's indented" with scenarios {
@@ -888,10 +846,7 @@ test "a commented-out heading ends the entry above, even if it's indented" with 
     Problems: 2
 
     """
-  with_tool(() => {
-    write_file("notes.txt", input)
-    expect run_command("notes.txt") == CommandResult { exit_code: 1, stdout }
-  })
+  expect_report(input, stdout, exit_code: 1)
 }
 
 test "a word that begins with a dot hides no flag" with scenarios {
@@ -926,10 +881,7 @@ test "a word that begins with a dot hides no flag" with scenarios {
     Problems: 0
 
     """
-  with_tool(() => {
-    write_file("notes.txt", input)
-    expect run_command("notes.txt") == CommandResult { exit_code: 1, stdout }
-  })
+  expect_report(input, stdout, exit_code: 1)
 }
 
 test "a quoted title hides no flag, whatever comes after it" with scenarios {
@@ -982,10 +934,7 @@ test "a quoted title hides no flag, whatever comes after it" with scenarios {
     Problems: 0
 
     """
-  with_tool(() => {
-    write_file("notes.txt", input)
-    expect run_command("notes.txt") == CommandResult { exit_code: 1, stdout }
-  })
+  expect_report(input, stdout, exit_code: 1)
 }
 
 test "a title in the quotation marks of another language hides no flag" with scenarios {
@@ -1032,10 +981,7 @@ test "a title in the quotation marks of another language hides no flag" with sce
     Problems: 0
 
     """
-  with_tool(() => {
-    write_file("notes.txt", input)
-    expect run_command("notes.txt") == CommandResult { exit_code: 1, stdout }
-  })
+  expect_report(input, stdout, exit_code: 1)
 }
 
 test "a typed hyphen matches a minus sign after a word, and neither can be lost" with scenarios {
@@ -1081,8 +1027,5 @@ test "a typed hyphen matches a minus sign after a word, and neither can be lost"
     Problems: 2
 
     """
-  with_tool(() => {
-    write_file("notes.txt", input)
-    expect run_command("notes.txt") == CommandResult { exit_code: 1, stdout }
-  })
+  expect_report(input, stdout, exit_code: 1)
 }
