@@ -1,0 +1,138 @@
+// Stops that end no sentence, as in a title, and so mustn't hide a flag.
+import server/scenarios
+import ../main { expect_report }
+
+test "a word that begins with a dot hides no flag" with scenarios {
+  input = """
+    source audit: A paper
+      passage: There is \{no} evidence that .NET is insecure. We still use it.
+    quote weak: .NET is insecure
+      from: audit
+    quote used: We still use it.
+      from: audit
+    source alert: A paper
+      passage: The bug is exploitable in .NET \{only with physical access}.
+    quote open: The bug is exploitable
+      from: alert
+
+    """
+  stdout = """
+    FLAGGED: quote weak (line 3): .NET is insecure
+      It drops a qualifier from the passage of audit.
+        Statement: "There is no evidence that .NET is insecure"
+          Dropped qualifier: "no"
+          Missing words: "There is no evidence that"
+
+    FLAGGED: quote open (line 9): The bug is exploitable
+      It drops a qualifier from the passage of alert.
+        Statement: "The bug is exploitable in .NET only with physical access"
+          Dropped qualifier: "only with physical access"
+          Missing words: "in .NET only with physical access"
+
+    Conclusions: 0 standing, 0 rejected
+    Quotations: 1 faithful, 2 flagged, 0 unchecked
+    Problems: 0
+
+    """
+  expect_report(input, stdout, exit_code: 1)
+}
+
+test "a quoted title hides no flag, whatever comes after it" with scenarios {
+  input = """
+    source s1: A paper
+      passage: There is \{no} evidence that "Got Milk?" — America's campaign — raised sales.
+    quote q1: sales
+      from: s1
+    source s2: A paper
+      passage: There is \{no} evidence that "Got Milk?" (Goodby 1993) TV ads raised sales.
+    quote q2: sales
+      from: s2
+    source s3: A paper
+      passage: There is \{no} evidence that "Stop! Think!"—the campaign— raised sales.
+    quote q3: sales
+      from: s3
+    source s4: A paper
+      passage: There is \{no} evidence that "... stop! Think" raised sales.
+    quote q4: sales
+      from: s4
+
+    """
+  stdout = """
+    FLAGGED: quote q1 (line 3): sales
+      It drops a qualifier from the passage of s1.
+        Statement: "There is no evidence that "Got Milk?" — America's campaign — raised sales"
+          Dropped qualifier: "no"
+          Missing words: "There is no evidence that "Got Milk?" — America's campaign — raised"
+
+    FLAGGED: quote q2 (line 7): sales
+      It drops a qualifier from the passage of s2.
+        Statement: "There is no evidence that "Got Milk?" (Goodby 1993) TV ads raised sales"
+          Dropped qualifier: "no"
+          Missing words: "There is no evidence that "Got Milk?" (Goodby 1993) TV ads raised"
+
+    FLAGGED: quote q3 (line 11): sales
+      It drops a qualifier from the passage of s3.
+        Statement: "There is no evidence that "Stop! Think!"—the campaign— raised sales"
+          Dropped qualifier: "no"
+          Missing words: "There is no evidence that "Stop! Think!"—the campaign— raised"
+
+    FLAGGED: quote q4 (line 15): sales
+      It drops a qualifier from the passage of s4.
+        Statement: "There is no evidence that "... stop! Think" raised sales"
+          Dropped qualifier: "no"
+          Missing words: "There is no evidence that "... stop! Think" raised"
+
+    Conclusions: 0 standing, 0 rejected
+    Quotations: 0 faithful, 4 flagged, 0 unchecked
+    Problems: 0
+
+    """
+  expect_report(input, stdout, exit_code: 1)
+}
+
+test "a title in the quotation marks of another language hides no flag" with scenarios {
+  input = """
+    source s1: A paper
+      passage: There is \{no} evidence that »Achtung! Baby« raised sales.
+    quote q1: sales
+      from: s1
+    source s2: A paper
+      passage: There is \{no} evidence that „Achtung! Baby” raised sales.
+    quote q2: sales
+      from: s2
+    source novel: A paper
+      passage: \{没有}证据表明《谁杀了他？》是抄袭的。
+    quote copied: 抄袭的
+      from: novel
+    source diary: A paper
+      passage: Er las »Faust« gern. Das Mittel war \{nie} giftig. Sie las »Werther« gern.
+    quote read: Sie las »Werther« gern.
+      from: diary
+
+    """
+  stdout = """
+    FLAGGED: quote q1 (line 3): sales
+      It drops a qualifier from the passage of s1.
+        Statement: "There is no evidence that »Achtung! Baby« raised sales"
+          Dropped qualifier: "no"
+          Missing words: "There is no evidence that »Achtung! Baby« raised"
+
+    FLAGGED: quote q2 (line 7): sales
+      It drops a qualifier from the passage of s2.
+        Statement: "There is no evidence that „Achtung! Baby” raised sales"
+          Dropped qualifier: "no"
+          Missing words: "There is no evidence that „Achtung! Baby” raised"
+
+    FLAGGED: quote copied (line 11): 抄袭的
+      It drops a qualifier from the passage of novel.
+        Statement: "没有证据表明《谁杀了他？》是抄袭的"
+          Dropped qualifier: "没有"
+          Missing words: "没有证据表明《谁杀了他？》是"
+
+    Conclusions: 0 standing, 0 rejected
+    Quotations: 1 faithful, 3 flagged, 0 unchecked
+    Problems: 0
+
+    """
+  expect_report(input, stdout, exit_code: 1)
+}
