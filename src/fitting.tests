@@ -1,7 +1,6 @@
 import random
+import ./helpers { between }
 import ./tags { Qualifier }
-
-fn between(start: Size, end: Size) -> Span { Span { start, end } }
 
 fn every_fit(passage: [Int], runs: [Run], from: Size) -> List<Fit> {
   run = runs.first() else return [[]]

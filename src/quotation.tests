@@ -1,4 +1,5 @@
 import random { Rng }
+import ./helpers { pick }
 import ./outline { Line }
 
 const study = `We ran two trials. The drug shrank tumors, though {only in mice}, within a week. It was {never} toxic.`
@@ -162,8 +163,6 @@ test "a quotation that fits as it's written keeps that finding" {
 
 // What a number is worth. Its digits are ASCII, and either run of them may be empty.
 data Amount { is_negative: Bool, whole: Text, decimals: Text }
-
-fn pick(choices: [Text], edit rng: Rng) -> Text { choices[rng.below(choices.size)] }
 
 fn draw_amount(edit rng: Rng) -> Amount {
   decimals = pick(["", "0", "5"], edit rng)

@@ -1,4 +1,5 @@
 import random { Rng }
+import ./helpers { pick }
 
 // The number of words in each sentence.
 fn sizes(text: Str) -> List<Int> {
@@ -98,8 +99,6 @@ const quotation_marks: List<(Text, Text)> = [
   ("《", "》"),
   ("【", "】"),
 ]
-
-fn pick(choices: [Text], edit rng: Rng) -> Text { choices[rng.below(choices.size)] }
 
 // Whether the text has a title whose spacing doesn't show that its mark opens, so that it would
 // close this one.

@@ -1,4 +1,4 @@
-fn between(start: Size, end: Size) -> Span { Span { start, end } }
+import ./helpers { between }
 
 test "a qualifier is dropped if any of it is lost, and any of its statement is kept" {
   qualifier = Qualifier { words: between(3, 5), statement: between(1, 6) }
