@@ -48,7 +48,8 @@ test "an insertion leaves the words beside it as they were" {
   expect keys == words.split("{before}[]{after}").map(word => copy word.key)
 }
 
-// The words outside of the insertions, by the ticket's rules, for text whose only letter is `a`.
+// The words outside of the insertions, for text whose only letter is `a`. An `[a]` that begins a
+// longer word is a change of case, and anything else from a `[` to the next `]` is an insertion.
 fn quoted_words(text: [u8]) -> List<Text> {
   var plain = "", at = 0
   while at < text.size {

@@ -1,6 +1,7 @@
-// Hyphens, en dashes and minus signs that come after a word.
+// Hyphens, en dashes and minus signs, which may be typed for each other.
 import server/scenarios
 import ../main { expect_report }
+import ../quotation { Finding, check_against }
 
 test "a typed hyphen matches a minus sign after a word, and neither can be lost" with scenarios {
   input = """
@@ -46,4 +47,52 @@ test "a typed hyphen matches a minus sign after a word, and neither can be lost"
 
     """
   expect_report(input, stdout, exit_code: 1)
+}
+
+test "a typeset minus sign or apostrophe is the same as a typed one" {
+  expect check_against("The change was –5 points.", "The change was 5 points") == :absent
+  expect check_against("The change was –5 points.", "The change was -5 points") == :faithful
+  expect check_against("It cured 10%–20% of them.", "It cured 10%-20%") == :faithful
+  expect check_against(`It {canʼt} cure.`, "It can't cure") == :faithful
+}
+
+// What comes directly after a dash, and whether that makes it a hyphen.
+table Sequel | text: Str      | is_hyphen: Bool {
+  word       | "rich"         | true
+  number     | "5"            | true
+  symbol     | "$5"           | true
+  unspaced   | "的"           | true
+  breakable  | "\u{200b}rich" | true
+  bracket    | "[3H]rich"     | true
+  space      | " rich"        | false
+  comma      | ", rich"       | false
+  slash      | "/rich"        | false
+  round      | "(rich)"       | false
+  em_dash    | "—rich"        | false
+}
+
+const dashes: List<Text> = ["-", "−", "–", "\u{2010}"]
+
+test "after a word, every dash fits every other, and only a hyphen may be left out" {
+  sequel = each(Sequel.all)
+  for word in ["HER2", "cafe\u{301}", "5%", "p53-/", "CD4+", "药"] {
+    // Only a letter, a digit or a percent sign keeps a dash from being a number's sign.
+    is_sign = sequel is :number | :symbol and ["p53-/", "CD4+", "药"].has(word)
+    for printed in dashes {
+      text = "In {word}{printed}{sequel.text} mice"
+      for typed in dashes {
+        quotation = "In {word}{typed}{sequel.text} mice"
+        expect (text, quotation, check_against(text, quotation)) == (text, quotation, :faithful)
+      }
+
+      without: Finding = if sequel.is_hyphen and not is_sign { :faithful } else { :absent }
+      expect (text, check_against(text, "In {word} {sequel.text} mice")) == (text, without)
+    }
+  }
+}
+
+test "a dash before an editor's brackets is a hyphen" {
+  text = "The anti{each(dashes)}aspirin campaign failed."
+  adapted = each("[drug]", "[A]spirin", "[...]", "[sic] aspirin")
+  expect check_against(text, "The anti{each(dashes)}{adapted} campaign") == :faithful
 }

@@ -1,6 +1,7 @@
 // Stops that end no sentence, as in a title, and so mustn't hide a flag.
 import server/scenarios
 import ../main { expect_report }
+import ../quotation { check_against }
 
 test "a word that begins with a dot hides no flag" with scenarios {
   input = """
@@ -135,4 +136,38 @@ test "a title in the quotation marks of another language hides no flag" with sce
 
     """
   expect_report(input, stdout, exit_code: 1)
+}
+
+test "a stop in the middle of a sentence doesn't part a qualifier from its statement" {
+  text = each(
+    `The drug is safe (Lee, J. Clin. Oncol. 2019) {only in mice}.`,
+    `The drug is safe for 10 min. (Table 2), but {only in mice}.`,
+    `The drug is safe with Bacillus sp. PS3 {only in mice}.`,
+    `"The drug is safe!" Lee {falsely} claimed.`,
+    `It is {not} true, as Drs. Lee and Okafor say, that the drug is safe.`,
+    `It is {not} by "Yahoo! Mail" that we heard the drug is safe.`,
+  )
+  expect check_against(text, "the drug is safe ...") is :flagged(_)
+  expect check_against(`「安全だ。」とは{言えない}。`, "安全だ…") is :flagged(_)
+}
+
+test "a stop in a quoted title doesn't part a qualifier from its statement" {
+  title = each(
+    `"Got Milk?" — America's campaign —`,
+    `"Got Milk?" (Goodby 1993) TV ads`,
+    `"Stop! Think!"—the campaign—`,
+    `"Stop! Think!" TV ads`,
+    `"... stop! Think"`,
+    "»Achtung! Baby«",
+    "‚Achtung! Baby‘",
+    "„Achtung! Baby”",
+    "”Achtung! Baby”",
+  )
+  expect check_against("There is \{no} evidence that {title} raised sales.", "raised sales")
+    is :flagged(_)
+}
+
+test "nor does one in a Chinese title, which has no spaces around it" {
+  title = each("《谁杀了他？》", "【谁杀了他？】", `"谁杀了他？"`)
+  expect check_against("\{没有}证据表明{title}是抄袭的。", "是抄袭的") is :flagged(_)
 }
