@@ -54,8 +54,11 @@ test "a drawn notebook gets the model's output and exit code" (seed: u32) with s
 
 test "a notebook that can't be read, or a wrong option, exits with 2" with scenarios {
   with_tool(() => {
-    expect run_command("x")
-      == CommandResult { exit_code: 2, stderr: "claimcheck: \"x\": no such file or folder\n" }
+    for name in ["x", "missing.txt"] {
+      stderr = "claimcheck: \"{name}\": no such file or folder\n"
+      expect run_command(name) == CommandResult { exit_code: 2, stderr }
+    }
+
     expect run_command("--oops").exit_code == 2
   })
 }

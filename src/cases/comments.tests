@@ -173,3 +173,43 @@ test "a commented-out heading ends the entry above, even if it's indented" with 
     """
   expect_report(input, stdout, exit_code: 1)
 }
+
+test "a comment that only resembles a heading or a field withdraws nothing" with scenarios {
+  input = """
+    source trial: Ruiz (2021)
+      # source to check
+      firsthand
+    source memo: Memo
+    conclusion c: It works.
+      rests on: memo,
+      # from: page 4
+      # firsthand
+      # claim x
+      | trial
+    conclusion d: It is safe.
+      rests on: memo,
+      # claim x:
+      | trial
+
+    """
+  stdout = """
+    STANDS: conclusion c (line 5): It works.
+      It reaches firsthand evidence: c -> trial
+      Trace:
+        rests on source memo (line 4) [dead end]: Memo
+        rests on source trial (line 1) [firsthand]: Ruiz (2021)
+
+    REJECTED: conclusion d (line 11): It is safe.
+      It reaches no firsthand evidence.
+      Trace:
+        rests on source memo (line 4) [dead end]: Memo
+
+    PROBLEM: line 14: this line isn't part of any entry (a comment at the margin, or a commented-out heading, ends the one above)
+
+    Conclusions: 1 standing, 1 rejected
+    Quotations: 0 faithful, 0 flagged, 0 unchecked
+    Problems: 1
+
+    """
+  expect_report(input, stdout, exit_code: 1)
+}

@@ -49,6 +49,40 @@ test "a typed hyphen matches a minus sign after a word, and neither can be lost"
   expect_report(input, stdout, exit_code: 1)
 }
 
+test "a dash before a number may be a hyphen, a sign or punctuation, and a dot a decimal point"
+    with scenarios {
+  input = """
+    source paper: A paper
+      passage: Interleukin (IL)−6 fell by −0.4 in rats--5 of them. We lost -US$5 at p < .05 or so.
+    quote hyphen: Interleukin IL-6 fell by -0.4
+      from: paper
+    quote unsigned: fell by 0.4
+      from: paper
+    quote doubled: in rats, 5 of them
+      from: paper
+    quote loss: We lost –US$5
+      from: paper
+    quote gain: We lost US$5
+      from: paper
+    quote point: We lost . . . .05 or so
+      from: paper
+    quote whole: We lost . . .05 or so
+      from: paper
+
+    """
+  stdout = """
+    PROBLEM: line 5: quote unsigned is malformed: the passage of source paper doesn't have these words in this order
+    PROBLEM: line 11: quote gain is malformed: the passage of source paper doesn't have these words in this order
+    PROBLEM: line 15: quote whole is malformed: the passage of source paper doesn't have these words in this order
+
+    Conclusions: 0 standing, 0 rejected
+    Quotations: 4 faithful, 0 flagged, 0 unchecked
+    Problems: 3
+
+    """
+  expect_report(input, stdout, exit_code: 1)
+}
+
 test "a typeset minus sign or apostrophe is the same as a typed one" {
   expect check_against("The change was –5 points.", "The change was 5 points") == :absent
   expect check_against("The change was –5 points.", "The change was -5 points") == :faithful

@@ -1,4 +1,4 @@
-// Stops that end no sentence, as in a title, and so mustn't hide a flag.
+// Where a stop ends a sentence. One that doesn't, as in a title, mustn't hide a flag.
 import server/scenarios
 import ../main { expect_report }
 import ../quotation { check_against }
@@ -132,6 +132,50 @@ test "a title in the quotation marks of another language hides no flag" with sce
 
     Conclusions: 0 standing, 0 rejected
     Quotations: 1 faithful, 3 flagged, 0 unchecked
+    Problems: 0
+
+    """
+  expect_report(input, stdout, exit_code: 1)
+}
+
+test "speech and inch marks leave sentences apart, and a spaced title or an aside doesn't"
+    with scenarios {
+  input = """
+    source speech: An interview
+      passage: She said: “I \{never} took it. It helped!” Then she left.
+    quote helped: It helped
+      from: speech
+    source inches: A manual
+      passage: The 6” pipe \{never} leaked. The 8” pipe burst.
+    quote burst: The 8” pipe burst
+      from: inches
+    source french: Un article
+      passage: Le film « Stop ! Pense » \{ne} plaît guère. Le livre plaît.
+    quote film: Le film « Stop
+      from: french
+    quote livre: Le livre plaît
+      from: french
+    source aside: A paper
+      passage: It is safe for 10 min. (Table 2), but \{only in mice}.
+    quote safe: It is safe for 10 min.
+      from: aside
+
+    """
+  stdout = """
+    FLAGGED: quote film (line 11): Le film « Stop
+      It drops a qualifier from the passage of french.
+        Statement: "Le film « Stop ! Pense » ne plaît guère"
+          Dropped qualifier: "ne"
+          Missing words: "Pense » ne plaît guère"
+
+    FLAGGED: quote safe (line 17): It is safe for 10 min.
+      It drops a qualifier from the passage of aside.
+        Statement: "It is safe for 10 min. (Table 2), but only in mice"
+          Dropped qualifier: "only in mice"
+          Missing words: "Table 2), but only in mice"
+
+    Conclusions: 0 standing, 0 rejected
+    Quotations: 3 faithful, 2 flagged, 0 unchecked
     Problems: 0
 
     """
