@@ -1,7 +1,8 @@
 // Finds the words of a passage that are between brackets or quotation marks.
 import unicode
+import ./gap { Gap }
 import ./span { Span }
-import ./words { Word }
+import ./words
 
 table Pair      | open: Char | close: Char | is_bracket: Bool {
   round         | '('        | ')'         | true
@@ -24,12 +25,6 @@ table Pair      | open: Char | close: Char | is_bracket: Bool {
 }
 
 pub data Enclosure { words: Span, is_bracket: Bool }
-
-pub data Marks {
-  enclosures: List<Enclosure>,
-  // For the gap before each word, and the one at the end, the bytes up to its last closing mark.
-  closed_sizes: List<Size>,
-}
 
 fn can_open(c: Char) -> Bool { Pair.all.any(pair => pair.open == c) }
 
@@ -62,45 +57,38 @@ fn facing(before: Side, mark: Char, after: Side, starts_ellipsis: Bool) -> Facin
   }
 }
 
-fn first_char(text: Str) -> Char? { text.chars.first() }
-
-fn last_char(text: Str) -> Char? { text.last_bytes(4).char_list().last() }
-
 // A mark that's waiting for its partner. It ends `size` bytes into the gap before the word at `at`.
 data Opening { at: Size, size: Size, closes_if_alone: Bool }
 
-// A mark that has no partner encloses nothing.
-pub fn find(text: Str, all: [Word]) -> Marks {
-  var found = Marks { enclosures: [], closed_sizes: List.filled(all.size + 1, Size(0)) }
-  var unclosed = Map<Char, List<Opening>>()
-  for at in 0..all.size + 1 {
-    start = if at > 0 { all[at - 1].bytes.end } else { 0 }
-    end = if at < all.size { all[at].bytes.start } else { text.size }
-    gap = text[start..end]
-    (first_space, last_space) = (gap.find_or_end(' '), gap.find_last(' ') else 0)
-    for (position, c) in unicode.char_indices(gap) {
+// A mark that has no partner encloses nothing. Each gap is told of its closing marks.
+pub fn find(edit gaps: List<Gap>) -> List<Enclosure> {
+  var found = List<Enclosure>(), unclosed = Map<Char, List<Opening>>()
+  for at in 0..gaps.size {
+    edit gap = gaps[at]
+    (first_space, last_space) = (gap.text.find_or_end(' '), gap.text.find_last(' ') else 0)
+    for (position, c) in unicode.char_indices(gap.text) {
       if c == ' ' or not (can_open(c) or can_close(c)) { continue }
       size = position + c.utf8_size()
-      rest = text[start + size..]
+      rest = gap.text[size..]
       before = Side {
-        neighbor: last_char(text[..start + position]) else ' ',
-        word: if position < first_space { last_char(text[..start]) } else { none },
+        neighbor: gap.char_before(position),
+        word: if position < first_space { gap.before } else { none },
       }
 
       after = Side {
-        neighbor: first_char(rest) else ' ',
-        word: if position >= last_space { first_char(text[end..]) } else { none },
+        neighbor: gap.char_from(size),
+        word: if position >= last_space { gap.after } else { none },
       }
 
       faces = facing(before, c, after, rest.starts_with("…") or rest.starts_with("..."))
       may_open = can_open(c) and not (faces is :backward and usually_closes(c))
       if not (may_open and faces is :forward) and close(edit unclosed, c, at) is some(enclosure) {
-        found.enclosures.push(enclosure)
-        found.closed_sizes[at] = size
+        found.push(enclosure)
+        gap.note_closing_mark(size)
         continue
       }
 
-      if can_close(c) and (faces is :backward or not may_open) { found.closed_sizes[at] = size }
+      if can_close(c) and (faces is :backward or not may_open) { gap.note_closing_mark(size) }
       if may_open {
         closes_if_alone =
           faces is :unclear and (c is '”' | '»' or (usually_closes(c) and after.neighbor == ' '))
@@ -111,7 +99,7 @@ pub fn find(text: Str, all: [Word]) -> Marks {
 
   for _, openings in unclosed {
     for each in openings.filter(each => each.closes_if_alone) {
-      found.closed_sizes[each.at] = max(found.closed_sizes[each.at], each.size)
+      gaps[each.at].note_closing_mark(each.size)
     }
   }
 
