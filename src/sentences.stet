@@ -3,6 +3,7 @@
 import unicode
 import ./enclosures { Enclosure }
 import ./gap { Gap }
+import ./marks
 import ./span { Span }
 import ./words { Word }
 
@@ -60,7 +61,10 @@ fn find_starts(text: Str, all: [Word]) -> List<Bool> {
   claim result.size == all.size
 
   var gaps = gap.around(text, all)
-  enclosed = enclosures.find(edit gaps).filter(each => not each.words.is_empty())
+  pairing = enclosures.pair_up(marks.find(gaps))
+  for mark in pairing.closing_marks { gaps[mark.word].note_closing_mark(mark.end) }
+
+  enclosed = pairing.enclosures.filter(each => not each.words.is_empty())
   var is_start = List.filled_by(all.size, at => at == 0 or ends_sentence(all[at - 1], gaps[at]))
 
   // Brackets can come after an abbreviation, as in "for 10 min. (Table 2), but".
