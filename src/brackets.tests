@@ -8,6 +8,10 @@ test "a quotation may have several changes of case" {
   expect resolve("[T]he drug ... [w]as [s]afe") == "The drug ... was safe"
 }
 
+test "a change of case may come between a sign and its number" {
+  expect resolve("We lost -[U]S$5") == "We lost -US$5"
+}
+
 test "a bracket with no partner is left as it is" {
   quotation = each("", "a b", "[T he", "T]he", "a] [b", "[[a")
   expect resolve(quotation) == quotation

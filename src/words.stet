@@ -7,9 +7,14 @@ pub data Word { bytes: Span, key: Text }
 
 type Role =
   | joining  // It makes a word together with its neighbors, as a letter or a digit does.
+  | sign     // It begins a number's word.
   | alone    // It's a word by itself, as `<` or a Chinese character is.
   | accent   // It belongs to the character before it.
   | ignored
+
+// A text is read a piece at a time. A piece is one character, except that a number's sign takes any
+// currency symbol with it, as in "-US$5".
+data Piece { role: Role, char_count: Size = 1 }
 
 // Whether each word has some bytes, which come after those of the words before it.
 pub spec fn are_in_order(words: [Word]) -> Bool {
@@ -23,29 +28,33 @@ pub fn split(text: Str) -> List<Word> {
   claim are_in_order(result)
 
   chars = text.char_list()
-  var spans = List<Span>(), previous = Role.ignored, start = 0, number_start: Size = 0
-  for at, c in chars {
+  var spans = List<Span>(), previous = Role.ignored, start = 0, at = 0
+  while at < chars.size {
     invariant every later in 0..spans.size {
       spans[later].start < spans[later].end <= start
         and every earlier in 0..later { spans[earlier].end <= spans[later].start }
     }
 
-    end = start + c.utf8_size()
-
-    // A number's word reaches back to its sign, over any currency symbol.
-    if signed_number_at(chars, at) is some(found) { number_start = found }
-    role = if at < number_start { Role.joining } else { role_at(chars, at) }
-    match (previous, role) {
+    piece = piece_at(chars, at)
+    end = start + utf8_size(chars[at..at + piece.char_count])
+    match (previous, piece.role) {
       (_, :ignored) | (:ignored, :accent) => {}
-      (:joining, :joining) | (_, :accent) => spans[spans.size - 1].end = end
-      (_, :joining) | (_, :alone) => spans.push(Span { start, end })
+      (:joining | :sign, :joining) | (_, :accent) => spans[spans.size - 1].end = end
+      (_, :joining | :sign | :alone) => spans.push(Span { start, end })
     }
 
-    if role is not :accent { previous = role }
+    if piece.role is not :accent { previous = piece.role }
     start = end
+    at += piece.char_count
   }
 
   spans.map(bytes => Word { bytes, key: key_of(text[bytes.start..bytes.end]) })
+}
+
+fn utf8_size(chars: [Char]) -> Size {
+  claim result >= chars.size
+
+  chars.sum(c => c.utf8_size())
 }
 
 // The character that a keyboard has for each mark that a typesetter might use.
@@ -57,34 +66,69 @@ table as_typed(c: Char) -> Char {
   else               => c
 }
 
-fn role_at(chars: [Char], at: Size) -> Role {
-  if is_inner_punctuation(chars, at) { return :joining }
+fn is_dash(c: Char) -> Bool { as_typed(c) == '-' }
 
-  // The dash of "HER2− tumors" is a word, and that of "dose−response" is a hyphen.
-  if is_dash_after_word(chars, at) {
-    next = position_after(chars, at)
-    return if char_at(chars, next) == '[' or starts_word(chars, next) { :ignored } else { :alone }
+// The piece that begins at `at`.
+fn piece_at(chars: [Char], at: Size) -> Piece {
+  claim result.char_count > 0
+
+  if is_inner_punctuation(chars, at) { return Piece { role: :joining } }
+  if not is_dash(chars[at]) { return Piece { role: role_of(chars[at]) } }
+  match dash_at(chars, at) {
+    :sign(number) => Piece { role: :sign, char_count: number - at }
+    :word => Piece { role: :alone }
+    :hyphen | :punctuation => Piece { role: :ignored }
+  }
+}
+
+type Dash =
+  | sign(Size)   // As in "-5". It has the position of the number itself.
+  | hyphen       // As in "dose−response".
+  | word         // As in "HER2- tumors" or "3 − 2".
+  | punctuation  // As in "3 - 2" or "rats--5".
+
+// What a hyphen, an en dash or a minus sign stands for. The first rule that applies wins.
+fn dash_at(chars: [Char], at: Size) -> Dash {
+  (before, next) = (char_before(chars, at), position_after(chars, at))
+  is_doubled = before == chars[at] or char_at(chars, at + 1) == chars[at]
+  if not is_doubled {
+    // There's no sign in "3-4", "10%-20%" or "(IL)-6".
+    may_be_sign = role_of(before) is not :joining and as_typed(before) is not '%' | '‰' | '°' | ')'
+    if may_be_sign and number_from(chars, next) is some(number) { return :sign(number) }
+
+    follows_word = before == '/' or (role_of(before) is not :ignored and not is_dash(before))
+    if follows_word {
+      return if char_at(chars, next) == '[' or starts_word(chars, next) { :hyphen } else { :word }
+    }
   }
 
   // A minus sign is a symbol, but it's also printed as the hyphen of "(IL)−6".
-  if chars[at] == '−' and chars.get(at + 1) is some(next) and next.is_digit() { return :ignored }
-  role_of(chars[at])
+  if chars[at] != '−' { return :punctuation }
+  if char_at(chars, at + 1).is_digit() { :hyphen } else { :word }
 }
 
-// Whether a dash that isn't doubled comes directly after a word or a slash.
-fn is_dash_after_word(chars: [Char], at: Size) -> Bool {
-  if as_typed(chars[at]) != '-' or char_at(chars, at + 1) == chars[at] { return false }
-  before = char_before(chars, at)
-  before == '/' or (role_of(before) is not :ignored and as_typed(before) != '-')
-}
-
+// This is asked of what comes after a dash. Another dash there follows no word, so `dash_at` looks
+// no further ahead.
 fn starts_word(chars: [Char], at: Size) -> Bool {
   at < chars.size
-    and (role_of(chars[at]) is not :ignored
-      or is_inner_punctuation(chars, at)
-      or signed_number_at(chars, at) is not none)
+    and (role_of(chars[at]) is not :ignored or piece_at(chars, at).role is not :ignored)
 }
 
+// Where a number begins, if it's at `from` or after a currency symbol there, as in "$5" or "R$ 5".
+fn number_from(chars: [Char], from: Size) -> Size? {
+  var start = from
+  symbol = skip(chars, from, c => c is 'A'..='Z' | 'a'..='z')
+  if unicode.category(char_at(chars, symbol)) is :currency_symbol {
+    start = skip(chars, symbol + 1, c => c == ' ' or role_of(c) is :accent)
+  }
+
+  first = char_at(chars, start)
+  is_number = unicode.category(first) is :decimal_number | :other_number
+    or (first == '.' and is_inner_punctuation(chars, start))
+  if is_number { start } else { none }
+}
+
+// The role that a character has, unless its neighbors give it another.
 fn role_of(c: Char) -> Role {
   if unicode.is_default_ignorable(c) { return :accent }
   if as_typed(c) == '\'' { return :ignored }  // Unicode counts one of them as a letter.
@@ -143,31 +187,8 @@ fn ends_ellipsis(chars: [Char], at: Size) -> Bool {
   char_before(chars, at) == '.' or chars[start..at].count(c => c == '.') % 3 == 2
 }
 
-// If a number's sign is at `at`, returns where the number itself begins. A currency symbol may come
-// between them, as in "-$5" or "-R$ 5".
-fn signed_number_at(chars: [Char], at: Size) -> Size? {
-  if as_typed(chars[at]) != '-' { return none }
-  before = char_before(chars, at)
-  if can_be_hyphenated(before) or before == chars[at] { return none }
-
-  var start = position_after(chars, at)
-  symbol = skip(chars, start, c => c is 'A'..='Z' | 'a'..='z')
-  if unicode.category(char_at(chars, symbol)) is :currency_symbol {
-    start = skip(chars, symbol + 1, c => c == ' ' or role_of(c) is :accent)
-  }
-
-  first = char_at(chars, start)
-  is_number = unicode.category(first) is :decimal_number | :other_number
-    or (first == '.' and is_inner_punctuation(chars, start))
-  if is_number { start } else { none }
-}
-
-// Whether a dash after this is a hyphen, as in "3-4", "10%-20%" or "(IL)-6", and not a sign.
-fn can_be_hyphenated(c: Char) -> Bool {
-  role_of(c) is :joining or as_typed(c) is '%' | '‰' | '°' | ')'
-}
-
 // Whether `middle` is one letter, which begins a longer word when the three are written together.
+// A sign before it makes no difference, as in `-[U]S$5`.
 pub fn is_first_letter(before: Str, middle: Str, after: Str) -> Bool {
   [letter] = without_accents(middle) else return false
   earlier = without_accents(before)
@@ -181,7 +202,9 @@ pub fn is_first_letter(before: Str, middle: Str, after: Str) -> Bool {
 
 fn without_accents(text: Str) -> List<Char> { text.chars.filter(c => role_of(c) is not :accent) }
 
-fn joins(chars: [Char], at: Int) -> Bool { 0 <= at < chars.size and role_at(chars, at) is :joining }
+fn joins(chars: [Char], at: Int) -> Bool {
+  0 <= at < chars.size and piece_at(chars, at).role is :joining
+}
 
 fn key_of(word: Str) -> Text {
   var plain = ""
