@@ -43,6 +43,9 @@ fn first_char(text: Str) -> Char? { text.chars.first() }
 
 fn last_char(text: Str) -> Char? { text.last_bytes(4).chars.last() }
 
+// Most gaps have no punctuation, and it saves time to pass them over.
+pub fn Gap.is_plain(self) -> Bool { @text.is_empty() or @text == " " }
+
 // The characters on each side of a position in the gap. The ends of the passage act like spaces.
 pub fn Gap.char_before(self, at: Size) -> Char { last_char(@text[..at]) else @before else ' ' }
 
@@ -53,7 +56,7 @@ pub fn Gap.note_closing_mark(edit self, end: Size) { @closed_size = max(@closed_
 
 pub fn Gap.ends_by_closing(self) -> Bool { @closed_size > 0 and @text[@closed_size..].is_blank() }
 
-pub fn Gap.has_stop(self) -> Bool { @stops().size > 0 }
+pub fn Gap.has_stop(self) -> Bool { not @is_plain() and @stops().size > 0 }
 
 pub fn Gap.has_sure_stop(self) -> Bool { @stops().any(stop => stop.is_sure) }
 

@@ -92,6 +92,7 @@ fn spacing_of(before: Side, after: Side, is_before_ellipsis: Bool) -> Spacing {
 pub fn find(gaps: [Gap]) -> List<Mark> {
   var found = List<Mark>()
   for word, gap in gaps {
+    if gap.is_plain() { continue }
     (first_space, last_space) = (gap.text.find_or_end(' '), gap.text.find_last(' ') else 0)
     for (start, symbol) in unicode.char_indices(gap.text) {
       if symbol == ' ' or not (can_close(symbol) or habit_of(symbol) is not none) { continue }
