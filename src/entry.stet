@@ -1,31 +1,8 @@
 // Reads one entry of a notebook. Its references are only names until the notebook resolves them.
-import unicode
+import ./keywords { Field, Kind, is_field_of }
 import ./outline { Block, Item, Line, Problem, has_number, has_problem_at }
 import ./passage { Passage }
 import ./quotation { Finding }
-
-// `link` says how an entry of this kind relates to the entries that it refers to.
-pub table Kind | word: Str    | link: Str {
-  source       | "source"     | "cites"
-  quote        | "quote"      | "is from"
-  assertion    | "claim"      | "rests on"
-  conclusion   | "conclusion" | "rests on"
-}
-
-table Field | label: Str  | can_repeat: Bool | takes_groups: Bool {
-  firsthand | "firsthand" | false            | false
-  cites     | "cites"     | true             | false
-  passage   | "passage"   | false            | false
-  from      | "from"      | false            | false
-  rests_on  | "rests on"  | true             | true
-}
-
-table is_field_of(kind: Kind, field: Field) -> Bool {
-  :source                   | :firsthand or :cites or :passage => true
-  :quote                    | :from                            => true
-  :assertion or :conclusion | :rests_on                        => true
-  _                         | _                                => false
-}
 
 // `target` is the position of the entry that's named, if there is one and its kind is allowed here.
 // References that are all needed together are neighbors, with the same number for `alternative`.
@@ -136,17 +113,11 @@ pub fn parse(block: Block, edit problems: List<Problem>) -> Entry? {
   entry
 }
 
-// Whether it begins with a kind, a name and a colon, whatever follows.
-pub fn is_heading(item: Item) -> Bool {
-  _ = parse_heading(item) catch _ { return false }
-  item.first.text.has(':')
-}
-
 fn parse_heading(heading: Item) -> Entry {
   line = heading.first.number
   (label, value) = heading.cut_label()
   (word, after) = label.cut(' ')
-  kind = Kind.all.first_where(each => each.word.equals_no_case_ascii(word)) else {
+  kind = keywords.kind_of(word) else {
     kinds = alternatives(Kind.all.map(each => each.word))
     fail Problem { line, message: "an entry must begin with {kinds}, and its fields be indented" }
   }
@@ -285,12 +256,9 @@ fn Entry.read_references(edit self, lines: [Line], field: Field) {
 }
 
 fn check_name(name: Str, line: Int) {
-  for c in name.chars {
-    is_accent = unicode.category(c) is :nonspacing_mark | :spacing_mark
-    if not (unicode.is_letter(c) or unicode.is_digit(c) or is_accent or c is '-' | '_' | '.') {
-      message = "\"{name}\" isn't a name, which has only letters, digits, \"-\", \"_\" and \".\""
-      fail Problem { line, message }
-    }
+  if not keywords.is_name(name) {
+    message = "\"{name}\" isn't a name, which has only letters, digits, \"-\", \"_\" and \".\""
+    fail Problem { line, message }
   }
 }
 

@@ -2,7 +2,8 @@
 part of notebook
 
 import unicode
-import ./entry { Kind, Reference }
+import ./entry { Reference }
+import ./keywords { Kind }
 
 spec fn is_same_name(a: Str, b: Str) -> Bool { unicode.name_key(a) == unicode.name_key(b) }
 

@@ -1,7 +1,7 @@
 // Groups a notebook's lines by their layout. It only reads a comment, to see if that was a field or
 // a heading.
 import unicode
-import ./entry
+import ./keywords { Field }
 
 // The text is trimmed, and has single spaces between its words.
 pub data Line { number: Int, text: Text, is_utf8: Bool = true }
@@ -89,15 +89,22 @@ fn split_lines(input: [u8]) -> List<[u8]> {
 
 const comment_marks = ascii_set("# ")
 
-fn uncommented(comment: Line) -> Item {
-  Item { first: Line { ..comment, text: comment.text.trim_start_chars(comment_marks) } }
+// What comes between a comment's leading marks and its first colon, if it has one.
+fn comment_label(comment: Str) -> Str? {
+  (label, some(_)) = comment.trim_start_chars(comment_marks).cut(':') else return none
+  label.trim()
 }
 
-fn is_commented_out_field(comment: Line) -> Bool {
-  item = uncommented(comment)
-  (label, value) = item.cut_label()
-  value is not none
-    and ["rests on", "cites", "passage"].any(each => each.equals_no_case_ascii(label))
+// Whether the comment begins with a kind, a name and a colon, whatever follows.
+fn is_commented_out_heading(comment: Str) -> Bool {
+  label = comment_label(comment) else return false
+  (word, some(name)) = label.cut(' ') else return false
+  keywords.kind_of(word) is not none and keywords.is_name(name)
+}
+
+fn is_commented_out_field(comment: Str) -> Bool {
+  label = comment_label(comment) else return false
+  Field.all.any(field => field.often_wraps and field.label.equals_no_case_ascii(label))
 }
 
 // What a `|` line would continue. A `leftover` is an earlier `|` line of a commented-out field.
@@ -123,7 +130,7 @@ pub fn blocks(input: [u8]) -> List<Block> {
         }
         :leftover => {}
       }
-    } else if not is_indented or (is_comment and entry.is_heading(uncommented(line))) {
+    } else if not is_indented or (is_comment and is_commented_out_heading(text)) {
       // Such a comment ends the block too. Otherwise commenting out a source's heading would pass
       // its `firsthand` to the source above.
       found.push(block)
@@ -132,7 +139,7 @@ pub fn blocks(input: [u8]) -> List<Block> {
     } else if not is_comment {
       block.fields.push(Item { first: line })
       above = :item
-    } else if block.heading is not none and is_commented_out_field(line) {
+    } else if block.heading is not none and is_commented_out_field(text) {
       above = :commented_out_field
     }
   }
