@@ -118,7 +118,7 @@ fn parse_heading(heading: Item) -> Entry {
   (label, value) = heading.cut_label()
   (word, after) = label.cut(' ')
   kind = keywords.kind_of(word) else {
-    kinds = alternatives(Kind.all.map(each => each.word))
+    kinds = quoted_choices(Kind.all.map(each => each.word))
     fail Problem { line, message: "an entry must begin with {kinds}, and its fields be indented" }
   }
 
@@ -145,7 +145,7 @@ fn Entry.read_field(edit self, item: Item, edit seen: List<Field>) {
   (label, value) = item.cut_label()
   allowed = Field.all.filter(each => is_field_of(@kind, each))
   field = allowed.first_where(each => each.label.equals_no_case_ascii(label)) else {
-    labels = alternatives(allowed.map(each => each.label))
+    labels = quoted_choices(allowed.map(each => each.label))
     fail Problem { line, message: "expected {labels}, or \"|\" to continue the line above" }
   }
 
@@ -268,4 +268,4 @@ fn check_encoding(item: Item) {
   }
 }
 
-fn alternatives(words: [Str]) -> Text { words.map(word => "\"{word}\"").join(" or ") }
+fn quoted_choices(words: [Str]) -> Text { words.map(word => "\"{word}\"").join(" or ") }

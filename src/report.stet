@@ -6,9 +6,9 @@ import ./outline { Problem }
 import ./quotation { Finding, Omission }
 import ./ruling { Ruling, is_true_ruling }
 import ./support { Support, has_evidence }
-import ./tracing { Outcome, Step, Tracer }
+import ./tracing { Outcome, TraceRow, Tracer }
 
-// Deeper steps of a trace show their depth as a number, and aren't indented any further.
+// Deeper rows of a trace show their depth as a number, and aren't indented any further.
 const max_indented_depth = 16
 
 pub data Totals {
@@ -143,22 +143,22 @@ fn write_conclusions<E>(support: Support, edit totals: Totals, print: fn(Str) fa
 
     if not entry.is_malformed and entry.references.size > 0 {
       print("  Trace:")
-      for step in tracer.trace(support.entries, at) { print(trace_line(support, step)) }
+      for row in tracer.trace(support.entries, at) { print(trace_line(support, row)) }
     }
 
     print("")
   }
 }
 
-fn trace_line(support: Support, step: Step) -> Text {
-  indent = "  ".repeat(2 + min(step.depth, max_indented_depth))
-  level = if step.depth > max_indented_depth { "(level {step.depth + 1}) " } else { "" }
+fn trace_line(support: Support, row: TraceRow) -> Text {
+  indent = "  ".repeat(2 + min(row.depth, max_indented_depth))
+  level = if row.depth > max_indented_depth { "(level {row.depth + 1}) " } else { "" }
   entries = support.entries
-  link = entries[step.referrer].kind.link
-  text = match step.subject {
-    :single(reference) => "{link} {reference_text(entries, reference, step.outcome)}"
+  link = entries[row.referrer].kind.link
+  text = match row.subject {
+    :single(reference) => "{link} {reference_text(entries, reference, row.outcome)}"
     :group(members) => "{link} {group_text(support, members)}"
-    :member(reference) => "needs {reference_text(entries, reference, step.outcome)}"
+    :member(reference) => "needs {reference_text(entries, reference, row.outcome)}"
   }
 
   "{indent}{level}{text}"

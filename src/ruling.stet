@@ -2,8 +2,8 @@
 import ./arguments { Step }
 import ./entry { Entry }
 import ./support {
-  Gap, Support, Verdict, has_evidence, has_unflagged_evidence, is_argument, is_chain_to_group,
-  is_circular_chain, is_gap,
+  Shortfall, Support, Verdict, has_evidence, has_unflagged_evidence, is_argument, is_chain_to_group,
+  is_circular_chain, is_shortfall,
 }
 
 const warning = "  Warning: every way to its evidence goes through a flagged quotation."
@@ -19,7 +19,7 @@ pub spec fn is_true_ruling(lines: [Text], entries: [Entry], start: Size) -> Bool
       and lines.has(warning) == is_warned
   } else {
     lines[0] == "REJECTED: {conclusion.description()}"
-      and (not reaches_group(entries, start) or shows_gap(lines[1], entries, start))
+      and (not reaches_group(entries, start) or shows_shortfall(lines[1], entries, start))
       and (reaches_group(entries, start) or not lines[1].starts_with("  It needs"))
       and if has_loop(entries, start) {
         shows_loop(lines[lines.size - 1], entries, start)
@@ -43,9 +43,9 @@ spec fn shows_argument(lines: [Text], entries: [Entry], start: Size, is_warned: 
   }
 }
 
-spec fn shows_gap(line: Text, entries: [Entry], start: Int) -> Bool {
-  any gap: Gap {
-    is_gap(entries, start, gap) and line == gap_line(entries, gap)
+spec fn shows_shortfall(line: Text, entries: [Entry], start: Int) -> Bool {
+  any shortfall: Shortfall {
+    is_shortfall(entries, start, shortfall) and line == shortfall_line(entries, shortfall)
   }
 }
 
@@ -87,8 +87,9 @@ fn explanation(entries: [Entry], start: Size, verdict: Verdict) -> List<Text> {
 
       lines
     }
-    :lacks_premise(gap, none) => [gap_line(entries, gap)]
-    :lacks_premise(gap, some(way)) => with_loop(gap_line(entries, gap), entries, way)
+    :lacks_premise(shortfall, none) => [shortfall_line(entries, shortfall)]
+    :lacks_premise(shortfall, some(way)) =>
+      with_loop(shortfall_line(entries, shortfall), entries, way)
     :circular(way) => {
       with_loop("  Its support is circular, and reaches no firsthand evidence.", entries, way)
     }
@@ -97,11 +98,11 @@ fn explanation(entries: [Entry], start: Size, verdict: Verdict) -> List<Text> {
   }
 }
 
-fn gap_line(entries: [Entry], gap: Gap) -> Text {
+fn shortfall_line(entries: [Entry], shortfall: Shortfall) -> Text {
   claim result.starts_with("  It needs")
 
-  premise = gap.premise.shown_name(entries)
-  "  It needs a premise that lacks evidence: {chain(entries, gap.way)} -> {premise}"
+  premise = shortfall.premise.shown_name(entries)
+  "  It needs a premise that lacks evidence: {chain(entries, shortfall.way)} -> {premise}"
 }
 
 fn with_loop(take reason: Text, entries: [Entry], way: [Size]) -> List<Text> {

@@ -7,13 +7,13 @@ import ./loops { Loops }
 import ./routes { Node, Routes }
 
 // A group's member that lacks evidence, and the chain to the entry that has the group.
-pub data Gap { way: List<Size>, premise: Reference }
+pub data Shortfall { way: List<Size>, premise: Reference }
 
 // Entries are given by their positions. Each list starts at the entry that was judged, and one that
 // leads into a loop ends at an entry that it has already passed.
 pub type Verdict =
   | stands(List<Step>, is_warned: Bool)
-  | lacks_premise(Gap, into_loop: List<Size>?)
+  | lacks_premise(Shortfall, into_loop: List<Size>?)
   | circular(List<Size>)
   | unsupported
   | malformed
@@ -23,12 +23,12 @@ pub type Support {
   evidence: Arguments,
   around_flags: Arguments?,            // These avoid the flagged quotations, if there are any.
   missing_premises: List<Reference?>,  // Each entry's first group member that lacks evidence.
-  to_gaps: Routes,
+  to_groups: Routes,
   loops: Loops,
 }
   claim argues_for(@evidence.theses, @entries, true)
   claim argues_for((@around_flags else @evidence).theses, @entries, false)
-  claim @missing_premises.size == @entries.size and @to_gaps.nodes.size == @entries.size
+  claim @missing_premises.size == @entries.size and @to_groups.nodes.size == @entries.size
   claim @loops.routes.nodes.size == @entries.size
   claim every at in 0..@entries.size {
     if @missing_premises[at] is some(premise) {
@@ -36,9 +36,9 @@ pub type Support {
     }
   }
   claim every at in 0..@entries.size {
-    mirrors(@to_gaps.nodes[at], @entries, at)
-      and @loops.routes.nodes[at].links == @to_gaps.nodes[at].links
-      and @to_gaps.nodes[at].is_goal == (is_wanting(@entries, at) and has_group(@entries[at]))
+    mirrors(@to_groups.nodes[at], @entries, at)
+      and @loops.routes.nodes[at].links == @to_groups.nodes[at].links
+      and @to_groups.nodes[at].is_goal == (is_wanting(@entries, at) and has_group(@entries[at]))
   }
 
 spec fn can_count(entry: Entry, counts_flagged: Bool) -> Bool {
@@ -164,9 +164,13 @@ spec fn has_group(entry: Entry) -> Bool {
   any group in entry.alternatives() { group.size > 1 }
 }
 
-pub spec fn is_gap(entries: [Entry], start: Int, gap: Gap) -> Bool {
-  is_chain(entries, start, gap.way)
-    and is_missing_premise(entries, entries[gap.way[gap.way.size - 1]], gap.premise)
+pub spec fn is_shortfall(entries: [Entry], start: Int, shortfall: Shortfall) -> Bool {
+  is_chain(entries, start, shortfall.way)
+    and is_missing_premise(
+      entries,
+      entries[shortfall.way[shortfall.way.size - 1]],
+      shortfall.premise,
+    )
 }
 
 pub spec fn is_chain_to_group(entries: [Entry], start: Int, chain: [Size]) -> Bool {
@@ -204,7 +208,7 @@ pub fn Support.new(take entries: List<Entry>) -> Support {
   var loops = Loops(nodes)
   positions = List.filled_by(entries.size, at => Size(at))
   loops.prepare_for(positions.filter(at => entries[at].kind is :conclusion))
-  Support { entries, evidence, around_flags, missing_premises, to_gaps: Routes(nodes), loops }
+  Support { entries, evidence, around_flags, missing_premises, to_groups: Routes(nodes), loops }
 }
 
 // A malformed entry has no argument, whatever it says. A bad reference spoils its own alternative.
@@ -296,12 +300,12 @@ pub fn Support.verdict(self, start: Size) -> Verdict {
   }
 
   // A premise that's blamed lacks evidence, and one is blamed whenever the way leads to a group.
-  claim if result is :lacks_premise(gap, _) { is_gap(@entries, start, gap) }
+  claim if result is :lacks_premise(shortfall, _) { is_shortfall(@entries, start, shortfall) }
   claim every chain: List<Size> {
     if is_chain_to_group(@entries, start, chain) { result is :lacks_premise(..) }
   } by {
     if is_chain_to_group(@entries, start, chain) {
-      routes.no_route_is_missed(@to_gaps, start, chain)
+      routes.no_route_is_missed(@to_groups, start, chain)
     }
   }
 
@@ -333,9 +337,9 @@ pub fn Support.verdict(self, start: Size) -> Verdict {
   if unflagged.argument(start) is some(steps) { return :stands(steps, is_warned: false) }
   if @evidence.argument(start) is some(steps) { return :stands(steps, is_warned: true) }
   into_loop = @loops.way_from(start)
-  if @to_gaps.route(start) is some(way) {
+  if @to_groups.route(start) is some(way) {
     premise = @missing_premises[way[way.size - 1]] else panic("a route ends at a goal")
-    return :lacks_premise(Gap { way, premise }, into_loop)
+    return :lacks_premise(Shortfall { way, premise }, into_loop)
   }
 
   if into_loop is some(way) { :circular(way) } else { :unsupported }

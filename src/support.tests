@@ -46,60 +46,60 @@ test "a malformed entry is neither evidence nor a way to it" {
 }
 
 type Name = a | b | c | d | e
-data Sketch { is_firsthand: Bool, is_broken: Bool, cites: List<Name> }
+data DrawnSource { is_firsthand: Bool, is_broken: Bool, cites: List<Name> }
 
-// Sketches a to d become sources. No entry is named e.
-fn written(sketches: [Sketch]) -> Text {
+// The sources are named a to d. No entry is named e.
+fn written(sources: [DrawnSource]) -> Text {
   var text = ""
-  for at, sketch in sketches {
+  for at, source in sources {
     text.add("source {Name.all[at].name}: Title\n")
-    if sketch.is_firsthand { text.add("  firsthand\n") }
-    for name in sketch.cites { text.add("  cites: {name.name}\n") }
+    if source.is_firsthand { text.add("  firsthand\n") }
+    for name in source.cites { text.add("  cites: {name.name}\n") }
 
-    if sketch.is_broken { text.add("  oops\n") }
+    if source.is_broken { text.add("  oops\n") }
   }
 
   text
 }
 
-fn leads(sketches: [Sketch], from: Int, to: Int) -> Bool {
-  not sketches[from].is_broken
-    and not sketches[to].is_broken
-    and sketches[from].cites.has(Name.all[to])
+fn leads(sources: [DrawnSource], from: Int, to: Int) -> Bool {
+  not sources[from].is_broken
+    and not sources[to].is_broken
+    and sources[from].cites.has(Name.all[to])
 }
 
 // Tries every walk of up to `steps` links.
-fn reaches_evidence(sketches: [Sketch], from: Int, steps: Int) -> Bool {
-  if sketches[from].is_firsthand { return true }
+fn reaches_evidence(sources: [DrawnSource], from: Int, steps: Int) -> Bool {
+  if sources[from].is_firsthand { return true }
   steps > 0
     and [0, 1, 2, 3].any(
-      to => leads(sketches, from, to) and reaches_evidence(sketches, to, steps - 1)
+      to => leads(sources, from, to) and reaches_evidence(sources, to, steps - 1)
     )
 }
 
-fn can_walk(sketches: [Sketch], from: Int, steps: Int) -> Bool {
+fn can_walk(sources: [DrawnSource], from: Int, steps: Int) -> Bool {
   steps == 0
-    or [0, 1, 2, 3].any(to => leads(sketches, from, to) and can_walk(sketches, to, steps - 1))
+    or [0, 1, 2, 3].any(to => leads(sources, from, to) and can_walk(sources, to, steps - 1))
 }
 
-fn expect_walk(sketches: [Sketch], start: Int, way: [Size]) {
+fn expect_walk(sources: [DrawnSource], start: Int, way: [Size]) {
   expect way[0] == start
-  for step in 1..way.size { expect leads(sketches, way[step - 1], way[step]) }
+  for step in 1..way.size { expect leads(sources, way[step - 1], way[step]) }
 }
 
-test "agrees with trying every walk" (sketches: [Sketch; 4]) {
-  support = Support(notebook.parse(written(sketches)).entries)
+test "agrees with trying every walk" (sources: [DrawnSource; 4]) {
+  support = Support(notebook.parse(written(sources)).entries)
   for start in 0..4 {
     verdict = support.verdict(start)
-    if sketches[start].is_broken {
+    if sources[start].is_broken {
       expect verdict == :malformed
-    } else if reaches_evidence(sketches, start, 4) {
+    } else if reaches_evidence(sources, start, 4) {
       route = route_of(start, verdict)
-      expect_walk(sketches, start, route)
-      expect sketches[route[route.size - 1]].is_firsthand
-    } else if can_walk(sketches, start, 4) {  // Among four entries, such a walk repeats one.
+      expect_walk(sources, start, route)
+      expect sources[route[route.size - 1]].is_firsthand
+    } else if can_walk(sources, start, 4) {  // Among four entries, such a walk repeats one.
       :circular(way) = verdict else panic("it should be circular")
-      expect_walk(sketches, start, way)
+      expect_walk(sources, start, way)
       expect way[..way.size - 1].has(way[way.size - 1]) and Set.of(way).size == way.size - 1
     } else {
       expect verdict == :unsupported

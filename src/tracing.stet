@@ -12,12 +12,12 @@ pub type Outcome =
   | traced_above
   | own_trace
 
-// A group has a step of its own, and its members follow one level below.
+// A group has a row of its own, and its members follow one level below.
 pub type Subject = single(read Reference) | group([Reference]) | member(read Reference)
 
 // Something that the entry `referrer` refers to, `depth` levels below the conclusion. A group has
 // no outcome, and nor has a reference that wasn't resolved.
-pub data Step { depth: Size, referrer: Size, subject: Subject, outcome: Outcome? = none }
+pub data TraceRow { depth: Size, referrer: Size, subject: Subject, outcome: Outcome? = none }
 
 type Progress = waiting | on_path | finished
 
@@ -27,27 +27,27 @@ pub fn Tracer.new(entries: [Entry]) -> Tracer {
   Tracer { progress: List.filled(entries.size, Progress.waiting) }
 }
 
-type Task = visit(Step) | finish(Size)
+type Task = visit(TraceRow) | finish(Size)
 
-// The steps are in depth-first order. What's left to do is a list, since a notebook sets its depth.
-pub fn Tracer.trace(edit self, entries: [Entry], conclusion: Size) -> List<Step> {
-  var steps = List<Step>(), tasks = List<Task>()
+// The rows are in depth-first order. What's left to do is a list, since a notebook sets its depth.
+pub fn Tracer.trace(edit self, entries: [Entry], conclusion: Size) -> List<TraceRow> {
+  var rows = List<TraceRow>(), tasks = List<Task>()
   @follow(entries, conclusion, 0, edit tasks)
   while tasks.pop() is some(task) {
     match task {
       :finish(entry) => @progress[entry] = :finished
-      :visit(step) => {
-        target = target_of(step.subject)
+      :visit(row) => {
+        target = target_of(row.subject)
         outcome = target.map(at => outcome_of(entries[at], @progress[at]))
-        steps.push(Step { ..step, outcome })
+        rows.push(TraceRow { ..row, outcome })
         if target is some(at) and outcome == :followed {
-          @follow(entries, at, step.depth + 1, edit tasks)
+          @follow(entries, at, row.depth + 1, edit tasks)
         }
       }
     }
   }
 
-  steps
+  rows
 }
 
 // The tasks are added backward, since the last is done first.
@@ -58,15 +58,15 @@ fn Tracer.follow(edit self, entries: [Entry], referrer: Size, depth: Size, edit 
   tasks.push(:finish(referrer))
   for alternative in reverse entries[referrer].alternatives() {
     if alternative.size == 1 {
-      tasks.push(:visit(Step { depth, referrer, subject: :single(alternative[0]) }))
+      tasks.push(:visit(TraceRow { depth, referrer, subject: :single(alternative[0]) }))
       continue
     }
 
     for member in reverse alternative {
-      tasks.push(:visit(Step { depth: depth + 1, referrer, subject: :member(member) }))
+      tasks.push(:visit(TraceRow { depth: depth + 1, referrer, subject: :member(member) }))
     }
 
-    tasks.push(:visit(Step { depth, referrer, subject: :group(alternative) }))
+    tasks.push(:visit(TraceRow { depth, referrer, subject: :group(alternative) }))
   }
 }
 
