@@ -28,6 +28,8 @@ pub fn Reference.shown_name(self, entries: [Entry]) -> Text {
 
 pub fn Entry.title(self) -> Text { "{@kind.word} {@name}" }
 
+pub fn Entry.is_well_formed_quote(self) -> Bool { @kind is :quote and not @is_malformed }
+
 pub fn Entry.is_flagged(self) -> Bool { @finding is :flagged(_) | :ambiguous(_) }
 
 pub fn Entry.alternatives(self) -> List<[Reference]> {

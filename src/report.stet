@@ -1,15 +1,13 @@
-// Words what was found in a notebook.
+// Puts the report together, and words its flags, problems and totals.
 import printf
-import ./entry { Entry, Reference }
+import ./entry { Entry }
 import ./notebook { Notebook }
 import ./outline { Problem }
 import ./quotation { Finding, Omission }
 import ./ruling { Ruling, is_true_ruling }
 import ./support { Support, has_evidence }
-import ./tracing { Outcome, TraceRow, Tracer }
-
-// Deeper rows of a trace show their depth as a number, and aren't indented any further.
-const max_indented_depth = 16
+import ./trace_wording
+import ./tracing { Tracer }
 
 pub data Totals {
   standing: Int = 0,
@@ -143,59 +141,11 @@ fn write_conclusions<E>(support: Support, edit totals: Totals, print: fn(Str) fa
 
     if not entry.is_malformed and entry.references.size > 0 {
       print("  Trace:")
-      for row in tracer.trace(support.entries, at) { print(trace_line(support, row)) }
+      for row in tracer.trace(support.entries, at) { print(trace_wording.line(support, row)) }
     }
 
     print("")
   }
-}
-
-fn trace_line(support: Support, row: TraceRow) -> Text {
-  indent = "  ".repeat(2 + min(row.depth, max_indented_depth))
-  level = if row.depth > max_indented_depth { "(level {row.depth + 1}) " } else { "" }
-  entries = support.entries
-  link = entries[row.referrer].kind.link
-  text = match row.subject {
-    :single(reference) => "{link} {reference_text(entries, reference, row.outcome)}"
-    :group(members) => "{link} {group_text(support, members)}"
-    :member(reference) => "needs {reference_text(entries, reference, row.outcome)}"
-  }
-
-  "{indent}{level}{text}"
-}
-
-fn reference_text(entries: [Entry], reference: Reference, outcome: Outcome?) -> Text {
-  (some(target), some(known)) = (reference.target, outcome)
-    else return "{reference.name} [bad reference at line {reference.line}]"
-
-  entry = entries[target]
-  quote_label = if is_well_formed_quote(entry) { finding_label(entry.finding) } else { "" }
-  entry.description("{quote_label}{label(known)}")
-}
-
-fn group_text(support: Support, members: [Reference]) -> Text {
-  names = members.map(member => member.shown_name(support.entries)).join(" + ")
-  lacking = support.lacking_members(members).map(member => member.shown_name(support.entries))
-  if lacking.is_empty() { names } else { "{names} [lacks {lacking.join(", ")}]" }
-}
-
-fn is_well_formed_quote(entry: Entry) -> Bool { entry.kind is :quote and not entry.is_malformed }
-
-table finding_label(finding: Finding) -> Str {
-  :unchecked                   => " [unchecked]"
-  :absent                      => " [not in its passage]"
-  :faithful                    => " [faithful]"
-  :flagged(_) or :ambiguous(_) => " [flagged]"
-}
-
-table label(outcome: Outcome) -> Str {
-  :followed     => ""
-  :firsthand    => " [firsthand]"
-  :malformed    => " [malformed]"
-  :dead_end     => " [dead end]"
-  :loops_back   => " [loops back]"
-  :traced_above => " [traced above]"
-  :own_trace    => " [has its own trace]"
 }
 
 fn write_quotations<E>(entries: [Entry], edit totals: Totals, print: fn(Str) fails E) fails E {
@@ -206,7 +156,7 @@ fn write_quotations<E>(entries: [Entry], edit totals: Totals, print: fn(Str) fai
   }
 
   for quote in entries {
-    if not is_well_formed_quote(quote) { continue }
+    if not quote.is_well_formed_quote() { continue }
     match quote.finding {
       :unchecked => totals.unchecked += 1
       :absent => panic("a quote that isn't in its passage is malformed")
