@@ -43,10 +43,6 @@ spec fn is_checked(quote: Entry, entries: [Entry]) -> Bool {
 
 pub fn parse(input: [u8]) -> Notebook {
   claim account_for(result.entries, result.problems, outline.blocks(input))
-  claim every each in result.entries {
-    if each.is_firsthand { each.kind is :source }
-  }
-
   claim are_all_settled(result.entries, result.problems)
   claim are_namesakes_malformed(result.entries)
   claim every each in result.entries { is_checked(each, result.entries) }

@@ -118,7 +118,11 @@ fn with_loop(take reason: Text, entries: [Entry], way: [Size]) -> List<Text> {
 
 // A step goes on with the chain before it, if that ends at its entry and not at a group.
 fn argument_lines(entries: [Entry], start: Size, steps: [Step]) -> List<Text> {
-  claim result.size > 0 and every each in result { not each.starts_with("  W") }
+  claim result.size > 0
+
+  // No line can pass for the warning, whatever the entries are named, since none even begins as it
+  // does. `is_true_ruling` needs that to tell a warned verdict from any other.
+  claim every each in result { not each.starts_with("  W") }
 
   var lines = List<Text>(), line = "  It reaches firsthand evidence: {entries[start].name}"
   for at, step in steps {
