@@ -89,17 +89,13 @@ type Dash =
 
 // What a hyphen, an en dash or a minus sign stands for. The first rule that applies wins.
 fn dash_at(chars: [Char], at: Size) -> Dash {
-  (before, next) = (char_before(chars, at), position_after(chars, at))
-  is_doubled = before == chars[at] or char_at(chars, at + 1) == chars[at]
-  if not is_doubled {
-    // There's no sign in "3-4", "10%-20%" or "(IL)-6".
-    may_be_sign = role_of(before) is not :joining and as_typed(before) is not '%' | '‰' | '°' | ')'
-    if may_be_sign and number_from(chars, next) is some(number) { return :sign(number) }
+  if number_signed_at(chars, at) is some(number) { return :sign(number) }
 
-    follows_word = before == '/' or (role_of(before) is not :ignored and not is_dash(before))
-    if follows_word {
-      return if char_at(chars, next) == '[' or starts_word(chars, next) { :hyphen } else { :word }
-    }
+  before = char_before(chars, at)
+  follows_word = before == '/' or (role_of(before) is not :ignored and not is_dash(before))
+  if follows_word and not is_doubled(chars, at) {
+    next = position_after(chars, at)
+    return if char_at(chars, next) == '[' or starts_word(chars, next) { :hyphen } else { :word }
   }
 
   // A minus sign is a symbol, but it's also printed as the hyphen of "(IL)−6".
@@ -107,17 +103,28 @@ fn dash_at(chars: [Char], at: Size) -> Dash {
   if char_at(chars, at + 1).is_digit() { :hyphen } else { :word }
 }
 
-// This is asked of what comes after a dash. Another dash there follows no word, so `dash_at` looks
-// no further ahead.
-fn starts_word(chars: [Char], at: Size) -> Bool {
-  at < chars.size
-    and (role_of(chars[at]) is not :ignored or piece_at(chars, at).role is not :ignored)
+fn is_doubled(chars: [Char], at: Size) -> Bool {
+  char_before(chars, at) == chars[at] or char_at(chars, at + 1) == chars[at]
 }
 
-// Where a number begins, if it's at `from` or after a currency symbol there, as in "$5" or "R$ 5".
-fn number_from(chars: [Char], from: Size) -> Size? {
-  var start = from
-  symbol = skip(chars, from, c => c is 'A'..='Z' | 'a'..='z')
+fn starts_word(chars: [Char], at: Size) -> Bool {
+  at < chars.size
+    and (role_of(chars[at]) is not :ignored
+      or is_inner_punctuation(chars, at)
+      or number_signed_at(chars, at) is not none)
+}
+
+// If a number's sign is at `at`, returns where the number itself begins. A currency symbol may come
+// between them, as in "-$5" or "-R$ 5".
+fn number_signed_at(chars: [Char], at: Size) -> Size? {
+  if not is_dash(chars[at]) or is_doubled(chars, at) { return none }
+
+  // There's no sign in "3-4", "10%-20%" or "(IL)-6".
+  before = char_before(chars, at)
+  if role_of(before) is :joining or as_typed(before) is '%' | '‰' | '°' | ')' { return none }
+
+  var start = position_after(chars, at)
+  symbol = skip(chars, start, c => c is 'A'..='Z' | 'a'..='z')
   if unicode.category(char_at(chars, symbol)) is :currency_symbol {
     start = skip(chars, symbol + 1, c => c == ' ' or role_of(c) is :accent)
   }
