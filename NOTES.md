@@ -37,10 +37,6 @@
 - A comment's leading `#` marks may have spaces between them, so `# # cites: a` is a commented-out field.
 - Each commented-out field that has `|` lines gives one problem. They belong to the nearest one above.
   Outside any entry, such a comment is like any other, and the lines around it are reported as usual.
-- A commented-out heading needs a well-formed name. So an indented `# source O'Neil: A paper` is an
-  ordinary comment, and the fields below it go to the entry above.
-- A stray line at the margin is reported, and doesn't make the entry above it malformed. A passage that
-  it cuts short is used as it stands.
 
 ### Entries and references
 - Keywords and names are compared without regard to case. All kinds of entry share one set of names.
@@ -68,9 +64,6 @@
 - Where spacing can't tell whether a mark opens or closes, it closes if its partner is open, and
   otherwise opens. The marks of `5'-end` and `10'000` never open, and one with no partner encloses
   nothing.
-- A wrong guess can hide a flag: given `It is {not} Yahoo! Mail that is safe`, "Mail that is safe"
-  passes. An unknown abbreviation, such as `bzw.`, does the same. A sentence end that's missed, as in
-  `toxic.[1] All`, `toxic. 40 mice` or `compound X. It`, costs a needless flag.
 
 ### Words and numbers
 - A symbol such as `<`, `+` or `%` is a word, and so is each letter of a script that has no spaces.
@@ -87,14 +80,12 @@
   - Anywhere else a minus sign is a word, or a hyphen if one of the digits 0 to 9 directly follows, as
     in `(IL)−6`. The others are punctuation.
 - Between digits of any script, `.`, `·`, `．` and `٫` are the same decimal point, and a `,` is part of
-  the number too. Only `.` can begin a number. The others are then punctuation, so "p<05" fits `p<·05`.
+  the number too. Only `.` can begin a number, where the others are punctuation.
 - A dot is no decimal point if it's the third of an ellipsis, or touches the dot before it. The fourth
   of `. . . .5` is one, so that's an ellipsis and `.5`.
 
 ### Quotations
 - Every quotation is checked, whether or not anything rests on it, unless it's already malformed.
-- Only whole words can be skipped. Given `It did{n't} work`, "It did ... work" is malformed, as not
-  being in the passage, and isn't flagged.
 - An ellipsis may skip no words at all, so a passage's own ellipsis can be quoted.
 - Once a quotation's square brackets are read as an editor's, a `[12]` or a `[never]` that's copied
   from the passage is an insertion too.
@@ -102,9 +93,8 @@
   is `[a [b]`, and `c` has to be in the passage. `[]` is an insertion.
 - The letter of a change of case may have accents, and its word is judged with the brackets gone, as in
   `[I]'m` or `non-[t]oxic`. So `[I] am`, `[X]-ray`, `[3]H` and `wom[e]n` have insertions.
-- An insertion only replaces whole words, and what touches it is a word by itself. So `give[s]` needs
-  "give" in the passage, `[Lee]'s` needs "s", and `[IL]-6` needs "-6".
-- An insertion fits wherever an ellipsis would, so even `[sic]` can make a quotation ambiguous.
+- What touches an insertion is a word by itself. So `give[s]` needs "give" in the passage,
+  `[Lee]'s` needs "s", and `[IL]-6` needs "-6".
 
 ### The report
 - Only conclusions get a verdict. One that lacks evidence, and reaches neither a group nor a loop, is

@@ -104,8 +104,7 @@ The notebook above gives this. [examples/drug.report.txt](examples/drug.report.t
   as support.
 - **A number** keeps its sign and its decimals, so the 5 of `0·5` or `-$5` can't be quoted alone.
 - **A dash** that ends a word counts, whether it's typed as `-`, `–` or `−`. So "HER2- tumors" fits
-  `HER2− tumors`, and "HER2 tumors" doesn't. That has limits: the dash of `pre- and postwar` must be
-  copied, and "3 - 2" doesn't fit `3 − 2`.
+  `HER2− tumors`, and "HER2 tumors" doesn't.
 - **A quotation that fits its passage in several ways** is faithful only if none of them drops a
   qualifier. If some do and some don't, it's flagged as `[ambiguous]`. Quote more words to settle it.
 - **Problems** are listed by line. A malformed entry supports nothing, and that includes a quotation
@@ -137,9 +136,6 @@ faithful, but this isn't:
         Statement: "It was never toxic"
           Dropped qualifier: "never"
           Missing words: "It", "never"
-
-**The program can't tell whether the writer's own words are fair.** Given `It was safe.`, "It was [not]
-safe" counts as faithful, so read each insertion yourself.
 
 ## Groups
 
@@ -193,6 +189,65 @@ That gives these verdicts.
   has a group, or reaches one that way, you're shown the shortest chain to a group's member that lacks
   evidence. "Way in" and "Loop" follow if those entries lead into a loop among themselves.
 - **The trace** gives a group a line, which lists the members that lack evidence, whatever the verdict.
+
+## Known limits
+
+The program compares words, and doesn't understand them. In these examples the passage is `like this`,
+and the quotation is "like this".
+
+**An unfair quotation can pass with no warning.**
+- A wrong guess at a sentence's end can hide a flag. "Democrats took bribes" is faithful to `There is
+  {no} evidence that Calif. Democrats took bribes.` The stops of `bzw.`, `am 3. Mai` and `Yahoo! Mail`
+  do the same. Put `[[…]]` around a statement that has such a stop in it.
+- Quoted speech has sentences of its own. So "The drug is toxic" is faithful to `{No one says} "Lee is
+  lying. The drug is toxic." We agree.`
+- The program can't tell whether the writer's own words are fair. "It was [not] safe" is faithful to
+  `It was safe.`, so read each insertion yourself.
+- A question can be quoted as a statement. "The drug is toxic." is faithful to `The drug is toxic?`
+- A number that has a space, an apostrophe or a slash is several words. So "10 ... patients" is faithful
+  to `10 000 patients` and to `10'000 patients`, and "5 of patients" is faithful to `1/5 of patients`.
+- A raised decimal point only counts between digits, so "p<05" is faithful to `p<·05`.
+- Any quotation of a firsthand source that has no passage is evidence. It's only labeled `[unchecked]`.
+
+**A slip in the notebook's layout can change its meaning.**
+- A wrapped line that begins with `#`, as in `#1 in trials, but {only in mice}`, is a comment if you
+  forget its `|`. Its words and its qualifiers are lost with no warning.
+- If you join two files and the first has no final line end, two lines become one. The last source of
+  the first file can then get a `firsthand` from the second, with no warning.
+- A group that's wrapped without its `+` becomes alternatives. So `rests on: a` and then `| b` stands on
+  either one alone.
+- A line that wraps to the margin without its `|` is reported, but the entry above it is still
+  well-formed. The passage or the group that it cuts short is used as it stands.
+- An indented comment that's nearly a heading or a field is an ordinary one. So the fields
+  below `# source O'Neil: A paper`, whose name isn't well-formed, go to the entry above. The `|` lines
+  below `# rests on x +`, which has no colon, go to the field above.
+
+**A fair quotation can be refused as malformed.**
+- A line that ends in `well-`, and is continued by `| known`, doesn't fit "well-known". So don't break a
+  line at a hyphen.
+- A dash that ends a word has to be copied, even that of `pre- and postwar`. And "3 - 2" doesn't fit
+  `3 − 2`, which has a minus sign.
+- A raised or lowered digit is a part of its word, and doesn't match a plain one. So "Tumors shrank"
+  doesn't fit `Tumors shrank¹`, and "CO2" doesn't fit `CO₂`.
+- The Turkish i has no change of case, so "İlaç" doesn't fit `ilaç`, and "Işık" doesn't fit `ışık`.
+- The Japanese `ー` joins a digit or a Latin letter that touches it, so "100人" doesn't fit `ユーザー100人`.
+- Only whole words can be skipped or replaced. "[Lee]'s drug worked" doesn't fit `His drug worked.`
+- A quotation that's refused isn't also flagged. So "It did ... work" is malformed, given `It did{n't}
+  work`, and you aren't shown the qualifier that it drops.
+
+**A fair quotation can be flagged.**
+- If the end of a sentence is missed, its qualifiers govern the next one too. That happens in `toxic.[1]
+  All`, `toxic. 40 mice`, `toxic. . . . All`, `compound X. It` and `"Safe!" Then`. It also happens at
+  the full-width stop `．`, and between two apostrophes that look like a pair, as in `the '90s` and a
+  later `patients' tumors`.
+- An insertion may always have replaced something. "The childern [sic] slept" is ambiguous, given `The
+  childern slept. Adults {never} slept.`
+- A qualifier that's restated in brackets is dropped. "It was [not ever] toxic" is flagged, given `It
+  was {never} toxic.` So is "[A] few mice [sic]", given `It helped {a few} mice.`
+
+**A few extreme notebooks are slow.** It can take ten seconds or more to check tens of thousands of
+conclusions in one tangle of loops, thousands of quotations of a passage as long as a book, a flagged
+quotation of 100,000 sentences, or hundreds of thousands of nested quotation marks.
 
 ## What's proved, and what's tested
 
@@ -252,7 +307,7 @@ Two jobs are only tested, and every rule below depends on them:
     words must be in the passage, and that replacing a qualifier is flagged.
   - What counts as a word or a number, as the same word, as an ellipsis or as a sentence's end. That
     includes signs, decimal points, dashes and quotation marks. A mistake there can pass a misquotation,
-    and the known gaps in [REVIEWS.md](REVIEWS.md) are examples.
+    and the [known limits](#known-limits) have examples.
   - Finding the tags, and passing their qualifiers to the comparison.
   - Which fit is shown, and whether a flag is `[ambiguous]`.
 
