@@ -93,8 +93,8 @@
   is `[a [b]`, and `c` has to be in the passage. `[]` is an insertion.
 - The letter of a change of case may have accents, and its word is judged with the brackets gone, as in
   `[I]'m` or `non-[t]oxic`. So `[I] am`, `[X]-ray`, `[3]H` and `wom[e]n` have insertions.
-- What touches an insertion is a word by itself. So `give[s]` needs "give" in the passage,
-  `[Lee]'s` needs "s", and `[IL]-6` needs "-6".
+- What touches an insertion is a word by itself. So `give[s]` needs "give" in the passage, `[Lee]'s`
+  needs "s", and `[IL]-6` needs "-6".
 
 ### The report
 - Only conclusions get a verdict. One that lacks evidence, and reaches neither a group nor a loop, is

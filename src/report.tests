@@ -6,6 +6,8 @@ import ./sketches
 
 const example: [u8] = embed "../examples/drug.txt"
 const example_report: [u8] = embed "../examples/drug.report.txt"
+const first_example: [u8] = embed "../examples/cure.txt"
+const readme: [u8] = embed "../README.md"
 
 fn report_on(input: [u8]) -> Text {
   var output = List<u8>()
@@ -252,6 +254,15 @@ test "a conclusion is warned about a flagged quotation only if it has no other w
 
 test "the example notebook gives the example report" {
   expect report_on(example).bytes == example_report
+}
+
+fn as_code_block(text: Str) -> Text {
+  text.lines().map(line => if line.is_empty() { "\n" } else { "    {line}\n" }).join("")
+}
+
+test "the README shows its first notebook and that one's report as they are" {
+  expect readme.contains("\n\n{as_code_block(first_example.utf8_lossy())}\n")
+  expect readme.contains("\n\n{as_code_block(report_on(first_example))}\n")
 }
 
 test "a drawn notebook gets the model's report, to the letter" {
